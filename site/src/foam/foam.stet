@@ -1,0 +1,135 @@
+// A raft of bubbles. Its net, its shape and its air change together, and only through this file.
+import math { pi }
+import ../vector { Vector, enclosed_area }
+import ./air { Air, Side, wisps_in }
+import ./cell { Cell, measure_cells, pressure_in }
+import ./film { Film }
+import ./knots { End, Space }
+import ./net { Net }
+import ./shape { Circle, Shape, Spot }
+
+// A new cell gets this much more air than its area, which is about what it takes to hold up its
+// walls.
+const spare_air = 190.0
+
+pub type Foam {
+  pub readonly net: Net,
+  pub readonly shape: Shape,
+  pub readonly air: Air,
+
+  // These are measured afresh after each change.
+  pub readonly cells: Map<Int, Cell>,
+}
+  // No wall borders a cell that has gone.
+  claim every _, space in @net.knots.spaces { @air.has(space) }
+
+// A circle with a wall down its middle.
+pub fn Foam.double_bubble(radius: F64) -> Foam {
+  var air = Air()
+  _ = air.add_cell(:outside, wisps_in(pi * radius * radius / 2.0))
+  _ = air.add_cell(:outside, wisps_in(pi * radius * radius / 2.0))
+  net = Net()
+  (bottom, top) = (Vector { y: -radius }, Vector { y: radius })
+  var shape = Shape {}
+  shape.set_film(1, Film.line(bottom, top))
+  shape.set_film(-2, Film.arc(Vector {}, radius, pi / 2.0, pi))
+  shape.set_film(3, Film.arc(Vector {}, radius, -pi / 2.0, pi))
+  for end in [1, -1] { shape.move_junction(net, end, copy shape.bead(end, 0)) }
+  cells = measure_cells(net, shape, air)
+  Foam { net, shape, air, cells }
+}
+
+pub fn Foam.has(self, space: Space) -> Bool { @air.has(space) }
+
+pub fn Foam.space_at(self, point: Vector) -> Space {
+  claim @has(result)
+
+  end = @shape.end_facing(point) else return :outside
+  @net.left_of(end)
+}
+
+pub fn Foam.outline(self, cell: Int) -> List<Vector> { @shape.outline(@net, @cells[cell].end) }
+
+// A thread doesn't part two spaces, so it can't be popped. The last two cells can't be either,
+// since they would leave a wall with no junction.
+pub fn Foam.can_pop(self, wall: End) -> Bool {
+  @net.has(wall) and not @net.is_thread(wall) and @air.held.size > 2
+}
+
+// The cell `gone` has become part of `kept`.
+pub data Merge { kept: Space, gone: Int }
+
+pub fn Foam.pop(edit self, wall: End) -> Merge? {
+  claim (result is none) == not (old self).can_pop(wall)
+  claim if result is none { identical(self, old self) }
+
+  // Popping a wall merges exactly two spaces, which are the ones on either side of it.
+  claim if result is some(merge) {
+    (left, right) = ((old @net).left_of(wall), (old @net).right_of(wall))
+    merge.kept != :cell(merge.gone)
+      and not @net.has(wall)
+      and ((merge.kept == left and right == :cell(merge.gone))
+        or (merge.kept == right and left == :cell(merge.gone)))
+  }
+
+  claim if result is some(merge) { has_merged(old self, self, merge) }
+
+  if not @can_pop(wall) { return none }
+  end = if @net.right_of(wall) == :outside { -wall } else { wall }
+  kept = @net.left_of(end)
+  :cell(gone) = @net.right_of(end) else panic("only a thread has the outside on both sides")
+  splices = @net.remove(end)
+  @shape.follow_removal(end, splices)
+  @air.merge(kept, gone)
+  @cells = measure_cells(@net, @shape, @air)
+  Merge { kept, gone }
+}
+
+// One cell has ended, and its air and its walls have gone to `kept`. Every other cell has the air
+// that it had, and every other side of a wall faces the space that it did.
+pub spec fn has_merged(before: Foam, after: Foam, merge: Merge) -> Bool {
+  before.air.held.has(merge.gone)
+    and every cell: Int {
+      after.air.held.has(cell) == (cell != merge.gone and before.air.held.has(cell))
+    }
+    and every cell, amount in after.air.held {
+      amount
+        == before.air.held[cell]
+          + if merge.kept == :cell(cell) { before.air.held[merge.gone] } else { 0 }
+    }
+    and every end, space in after.net.knots.spaces {
+      before.net.knots.spaces.get(end) is some(was)
+        and space == if was == :cell(merge.gone) { merge.kept } else { was }
+    }
+}
+
+// Makes a new cell, on a thread from the nearest wall. The circle has to be clear of every wall.
+pub fn Foam.blow(edit self, bubble: Circle) -> Int? {
+  claim every space: Space {
+    if (old self).has(space) { @has(space) }
+  }
+
+  onto = try @shape.nearest_spot(@net, @space_at(bubble.center), bubble.center)
+  cell = @air.add_cell(:outside, wisps_in(pi * bubble.radius * bubble.radius + spare_air))
+  tether = @net.tether(onto.end, cell)
+  @shape.follow_tether(tether, onto, bubble)
+  @cells = measure_cells(@net, @shape, @air)
+  cell
+}
+
+pub fn Foam.inflate(edit self, cell: Int, area: F64) {
+  require @has(:cell(cell))
+  claim every space: Space { @has(space) == (old self).has(space) }
+
+  @air.inflate(cell, wisps_in(area))
+  @cells = measure_cells(@net, @shape, @air)
+}
+
+// Draws a wall between two spots of one space. The part on that wall's left is a new cell.
+pub fn Foam.span(edit self, first: Spot, second: Spot) {
+  area = enclosed_area(@shape.stretch(@net, second, first))
+  cell = @air.add_cell(@net.left_of(first.end), wisps_in(area + spare_air))
+  span = @net.span(first.end, second.end, cell)
+  @shape.follow_span(span, first, second)
+  @cells = measure_cells(@net, @shape, @air)
+}

@@ -1,0 +1,30 @@
+// A slow and plain check that a foam's picture agrees with its net. Tests of the foam and of the
+// ride share it.
+import ../vector { Vector, enclosed_area }
+import ./foam { Foam }
+
+pub fn expect_sound(foam: Foam) {
+  expect Set.of(foam.cells.keys()) == Set.of(foam.air.held.keys())
+
+  // In the picture, exactly three ends of films lie at each junction.
+  tips = foam.shape.films.values().flat_map(film => [film.start(), film.finish()])
+  expect tips.size == foam.net.knots.next.size
+  for tip in tips { expect tips.count(other => other == tip) == 3 }
+
+  // This is Euler's formula, for cells whose walls meet in threes.
+  expect foam.shape.films.size == 3 * (foam.cells.size - 1)
+  for id, cell in foam.cells {
+    expect enclosed_area(foam.outline(id)).is_near(cell.area, 0.01)
+  }
+}
+
+// Whether a point is inside a closed path, by how far the path turns round it.
+pub fn is_inside(point: Vector, path: [Vector]) -> Bool {
+  var turned = 0.0
+  for index, corner in path {
+    (from, to) = (corner - point, path[(index + 1) % path.size] - point)
+    turned += from.cross(to).atan2(from.dot(to))
+  }
+
+  turned > 3.0
+}
