@@ -1,16 +1,21 @@
 // A raft of bubbles. Its net, its shape and its air change together, and only through this file.
 import math { pi }
 import ../vector { Vector, enclosed_area }
-import ./air { Air, Side, wisps_in }
+import ./air { Air, area_of, Side, wisps_in }
 import ./cell { Cell, measure_cells, pressure_in }
 import ./film { Film }
 import ./knots { End, Space }
+import ./motion
+import ./touch { find_touch }
 import ./net { Net }
 import ./shape { Circle, Shape, Spot }
 
 // A new cell gets this much more air than its area, which is about what it takes to hold up its
 // walls.
 const spare_air = 190.0
+
+// A cell with less air than this vanishes.
+const least_air = 350.0
 
 pub type Foam {
   pub readonly net: Net,
@@ -132,4 +137,33 @@ pub fn Foam.span(edit self, first: Spot, second: Spot) {
   span = @net.span(first.end, second.end, cell)
   @shape.follow_span(span, first, second)
   @cells = measure_cells(@net, @shape, @air)
+}
+
+// Lets the walls move for one tick, and then rearranges them where they have to be.
+pub fn Foam.move(edit self) {
+  motion.move_walls(edit @shape, @net, @cells)
+  if motion.find_flip(@shape, @net) is some(wall) {
+    @net.flip(wall)
+    @shape.follow_flip(@net, wall)
+  }
+
+  @cells = measure_cells(@net, @shape, @air)
+  if find_touch(@shape, @net) is some(touch) { @span(touch.first, touch.second) }
+  if @find_vanishing_wall() is some(wall) { _ = @pop(wall) }
+}
+
+// A tiny cell goes by losing its longest wall, which leaves the least to straighten out.
+fn Foam.find_vanishing_wall(self) -> End? {
+  for cell, amount in @air.held {
+    if area_of(amount) < least_air {
+      return @walls_of(cell).max_by(end => @shape.films[end.abs()].length())
+    }
+  }
+
+  none
+}
+
+// The walls that part a cell from other spaces, each with the cell on its left.
+pub fn Foam.walls_of(self, cell: Int) -> List<End> {
+  @net.circuit(@cells[cell].end).filter(end => not @net.is_thread(end))
 }

@@ -33,8 +33,10 @@ pub fn Shape.bead(self, end: End, index: Int) -> edit Bead {
 }
 
 // The direction in which a wall leaves its junction.
-pub fn Shape.heading(self, end: End) -> Vector {
-  (@bead(end, 1).at - @bead(end, 0).at).with_length(1.0)
+pub fn Shape.heading(self, end: End) -> Vector { @direction(Spot { end, link: 0 }) }
+
+pub fn Shape.direction(self, spot: Spot) -> Vector {
+  (@bead(spot.end, spot.link + 1).at - @bead(spot.end, spot.link).at).with_length(1.0)
 }
 
 pub fn Shape.position(self, spot: Spot) -> Vector {

@@ -28,3 +28,29 @@ pub fn is_inside(point: Vector, path: [Vector]) -> Bool {
 
   turned > 3.0
 }
+
+pub fn settle(edit foam: Foam, seconds: Int) {
+  for _ in 0..seconds * 60 { foam.move() }
+}
+
+// How many pairs of links cross each other.
+pub fn count_crossings(foam: Foam) -> Int {
+  links = foam.shape.films.values().flat_map(film => {
+    List.filled_by(film.links(), index => (film.beads[index].at, film.beads[index + 1].at))
+  })
+
+  var crossings = 0
+  for index, (a, b) in links {
+    for (c, d) in links[..index] {
+      if (a.x - c.x).abs() < 40.0 and straddles(a, b, c, d) and straddles(c, d, a, b) {
+        crossings += 1
+      }
+    }
+  }
+
+  crossings
+}
+
+fn straddles(a: Vector, b: Vector, c: Vector, d: Vector) -> Bool {
+  (b - a).cross(c - a) * (b - a).cross(d - a) < 0.0
+}
