@@ -17,6 +17,11 @@ const spare_air = 190.0
 // A cell with less air than this vanishes.
 const least_air = 350.0
 
+// Through a wall that's half dry, a cell gains this much area a second for each side over six, and
+// loses as much for each side under six. That's von Neumann's law, which follows from the angles.
+pub const growth_per_side = 70.0
+const permeability = growth_per_side / (motion.tension * pi / 3.0)
+
 pub type Foam {
   pub readonly net: Net,
   pub readonly shape: Shape,
@@ -166,4 +171,58 @@ fn Foam.find_vanishing_wall(self) -> End? {
 // The walls that part a cell from other spaces, each with the cell on its left.
 pub fn Foam.walls_of(self, cell: Int) -> List<End> {
   @net.circuit(@cells[cell].end).filter(end => not @net.is_thread(end))
+}
+
+// Lets air through every wall for one tick. It passes faster through a longer or a drier wall.
+pub fn Foam.seep(edit self) {
+  claim every space: Space { @has(space) == (old self).has(space) }
+
+  // A cell only gains air if a neighbor has a higher pressure, and only loses it if one has a
+  // lower.
+  claim every cell, amount in @air.held {
+    amount <= old @air.held[cell] or has_higher_neighbor(old @net, old @cells, cell)
+  }
+
+  claim every cell, amount in @air.held {
+    amount >= old @air.held[cell] or has_lower_neighbor(old @net, old @cells, cell)
+  }
+
+  // The last two cells keep their air, since they can't vanish.
+  if @air.held.size <= 2 { return }
+  for wall, film in @shape.films {
+    invariant every cell: Int { @air.held.has(cell) == (old @air.held).has(cell) }
+    invariant every cell, amount in @air.held {
+      amount <= old @air.held[cell] or has_higher_neighbor(@net, @cells, cell)
+    }
+
+    invariant every cell, amount in @air.held {
+      amount >= old @air.held[cell] or has_lower_neighbor(@net, @cells, cell)
+    }
+
+    openness = permeability * film.length() * (1.3 - 0.6 * film.wetness) * motion.tick_seconds
+    @air.seep(left_side(@net, @cells, wall), left_side(@net, @cells, -wall), openness)
+  }
+}
+
+fn left_side(net: Net, cells: Map<Int, Cell>, end: End) -> Side {
+  space = net.left_of(end)
+  Side { space, pressure: pressure_in(cells, space) }
+}
+
+spec fn has_higher_neighbor(net: Net, cells: Map<Int, Cell>, cell: Int) -> Bool {
+  any end, space in net.knots.spaces {
+    space == :cell(cell) and pressure_in(cells, net.right_of(end)) > pressure_in(cells, space)
+  }
+}
+
+spec fn has_lower_neighbor(net: Net, cells: Map<Int, Cell>, cell: Int) -> Bool {
+  any end, space in net.knots.spaces {
+    space == :cell(cell) and pressure_in(cells, net.right_of(end)) < pressure_in(cells, space)
+  }
+}
+
+pub fn Foam.set_wetness(edit self, wall: End, wetness: F64) {
+  claim every space: Space { @has(space) == (old self).has(space) }
+
+  @shape.films[wall.abs()].wetness = wetness.clamp(0.0, 1.0)
 }
