@@ -1,0 +1,105 @@
+// The children, and how they keep their footing as the walls move round them.
+import random { Rng }
+import ../foam/film { longest_link }
+import ../foam/foam { Foam }
+import ../foam/knots { Space }
+import ../foam/motion { pool_radius, ticks_a_second }
+import ../vector { Vector }
+import ./plan { Plan }
+import ./turn { Mood, Turn, mood_in }
+
+const names: List<Text> = [
+  "Ada", "Bo", "Cleo", "Dev", "Effie", "Femi", "Gus", "Hana", "Ivo", "Juno", "Kofi", "Lulu", "Milo",
+  "Nia", "Otto", "Pia", "Quin", "Rui", "Suki", "Teo", "Uma", "Vik", "Wren", "Xia", "Yara", "Zed",
+]
+
+// A child backs away from a wall or another child that's nearer than this.
+const wall_room = 22.0
+const elbow_room = 40.0
+
+// These are distances in one tick. A child can dodge faster than any wall can move.
+const stroll = 0.6
+const dodge = 4.0
+
+pub type Stage = queuing | riding | done
+
+// `look` chooses their hair and clothes, and `since` is the tick at which their stage began.
+pub data Child {
+  key name: Text,
+  look: Int,
+  turn: Turn,
+  stage: Stage = :queuing,
+  since: Int = 0,
+  at: Vector = Vector {},
+  space: Space = :outside,
+}
+
+pub fn new_queue(edit rng: Rng, plan: Plan) -> List<Child> {
+  claim every child in result { child.stage == :queuing and child.space == :outside }
+
+  first_look = rng.below(1000)
+  var children = List<Child>()
+  for index, name in rng.sample(names, plan.children) {
+    children.push(Child { name, look: first_look + index, turn: Turn(plan.turn * ticks_a_second) })
+  }
+
+  children
+}
+
+pub fn count_in(children: [Child], cell: Int) -> Int {
+  children.count(child => child.space == :cell(cell))
+}
+
+// Children who are in one cell share its room equally.
+pub fn room_in(foam: Foam, children: [Child], cell: Int) -> F64 {
+  foam.cells[cell].area / F64(max(count_in(children, cell), 1))
+}
+
+pub fn mood_of(foam: Foam, children: [Child], child: Child) -> Mood {
+  claim (result == :soaked) == (child.space == :outside)
+
+  room = if child.space is :cell(cell) { room_in(foam, children, cell) } else { 0.0 }
+  mood_in(child.space, room)
+}
+
+// Where a child is after one tick. They never step through a wall.
+pub fn next_position(foam: Foam, children: [Child], child: Child) -> Vector {
+  wish = toward_middle(foam, child) + away_from_others(children, child)
+  step = (wish.limited_to(2.0 * stroll) + away_from_walls(foam, child.at)).limited_to(dodge)
+  if foam.space_at(child.at + step) == child.space { child.at + step } else { child.at }
+}
+
+// A child in a cell makes for its middle, and one outside just keeps off the pool's rim.
+fn toward_middle(foam: Foam, child: Child) -> Vector {
+  target = match child.space {
+    :cell(cell) => foam.cells[cell].center
+    :outside => child.at.limited_to(pool_radius - wall_room)
+  }
+
+  ((target - child.at) * 0.05).limited_to(stroll)
+}
+
+fn away_from_others(children: [Child], child: Child) -> Vector {
+  var push = Vector {}
+  for other in children {
+    if other.stage == :riding and other.space == child.space {
+      push += away_from(other.at, child.at, elbow_room) * 0.1
+    }
+  }
+
+  push
+}
+
+fn away_from_walls(foam: Foam, at: Vector) -> Vector {
+  var push = Vector {}
+  for _, film in foam.shape.films {
+    is_far = film.start().distance_to(at) > F64(film.links()) * longest_link + wall_room
+    if not is_far { push += away_from(film.nearest_to(at), at, wall_room) * 0.4 }
+  }
+
+  push
+}
+
+fn away_from(thing: Vector, at: Vector, room: F64) -> Vector {
+  (at - thing).with_length(max(room - thing.distance_to(at), 0.0))
+}

@@ -1,0 +1,44 @@
+// Where a child lands on jumping in from the gate.
+import math { pi }
+import random { Rng }
+import ../foam/foam { Foam }
+import ../foam/motion { pool_radius }
+import ../vector { Vector }
+import ./child { Child, count_in }
+import ./turn { least_room, most_room }
+
+// The gate is at the bottom of the picture.
+pub const gate_angle = pi / 2.0
+
+// Every fourth child is too eager to aim, and lands in the water. So does one who finds no cell
+// free.
+pub fn landing_place(edit rng: Rng, foam: Foam, children: [Child], index: Int) -> Vector {
+  if index % 4 != 3 and rng.choice(free_places(foam, children)) is some(place) { return place }
+  open_water(foam, children)
+}
+
+// The middle of each empty cell that would be cozy.
+fn free_places(foam: Foam, children: [Child]) -> List<Vector> {
+  foam.cells.filter_map((id, cell) => {
+    is_free = count_in(children, id) == 0 and foam.space_at(cell.center) == :cell(id)
+    if is_free and least_room * 1.2 < cell.area < most_room * 0.9 { cell.center } else { none }
+  })
+}
+
+// The place along the rim that's furthest from walls and children, with a liking for the gate.
+fn open_water(foam: Foam, children: [Child]) -> Vector {
+  places =
+    List.filled_by(24, step => Vector.polar(gate_angle + F64(step) * pi / 12.0, pool_radius - 32.0))
+  places.max_by(place => openness(foam, children, place) + place.y * 0.02)
+    else panic("there are 24")
+}
+
+fn openness(foam: Foam, children: [Child], place: Vector) -> F64 {
+  if foam.space_at(place) != :outside { return 0.0 }
+  var room = min(foam.shape.clearance(place), 60.0)
+  for child in children {
+    if child.stage == :riding { room = min(room, child.at.distance_to(place)) }
+  }
+
+  room
+}
