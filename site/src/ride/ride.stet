@@ -1,9 +1,13 @@
 // One ride, from the first child's jump to the last one's leaving. It knows nothing about the page.
 import random { Rng }
 import ../foam/foam { Foam }
-import ../foam/knots { Space }
-import ../foam/motion { ticks_a_second }
+import ../foam/knots { End, Space }
+import ../foam/motion { pool_radius, ticks_a_second }
 import ../foam/raft { new_raft }
+import ../foam/film { Film }
+import ../vector { Vector }
+import ./blowing { Puff }
+import ./soap { Soap }
 import ./child { Child, mood_of, new_queue, next_position }
 import ./gate { landing_place }
 import ./plan { Plan }
@@ -11,11 +15,25 @@ import ./plan { Plan }
 const first_cells = 24
 const first_area = 8000.0
 
+// A pin reaches a wall that's this near.
+const pin_reach = 26.0
+
+// Why a tool did nothing.
+pub table Refusal | advice: Str {
+  beyond_pool     | "Bubbles only form in the pool."
+  no_soap         | "Not enough soap. The bucket refills by itself."
+  no_room         | "There's no room for a bubble there."
+  pool_full       | "The pool is full. Pop an outer wall to make room."
+  no_wall         | "Aim at a wall to pop it."
+}
+
 pub type Ride {
   pub readonly plan: Plan,
   pub readonly foam: Foam,
   pub readonly children: List<Child>,
   pub readonly ticks: Int = 0,
+  pub readonly soap: Soap = Soap(),
+  pub readonly puffs: List<Puff> = [],
   rng: Rng,
 }
   // Each child belongs to exactly one cell, which is in the foam now, or else is outside.
@@ -47,9 +65,52 @@ pub fn Ride.tick(edit self) {
   let_out(edit @children, @ticks)
   let_in(edit @children, edit @rng, @foam, @plan, @ticks)
   move_children(edit @children, @foam)
+  @soap.refill()
+  blowing.blow_puffs(edit @puffs, edit @foam, edit @soap)
   @foam.seep()
   @foam.move()
   locate(edit @children, @foam)
+}
+
+// Starts a bubble, which goes on growing until `stop_blowing`.
+pub fn Ride.start_blowing(edit self, aim: Vector) {
+  claim if fails { identical(self, old self) }
+
+  center = blowing.child_near(@children, aim)?.at else aim
+  if center.length() > pool_radius + 10.0 { fail Refusal.beyond_pool }
+  if blowing.is_pool_full(@foam) { fail Refusal.pool_full }
+  if @soap.drops < blowing.tap_price { fail Refusal.no_soap }
+  bubble = blowing.room_for_bubble(@foam, center) else fail Refusal.no_room
+  cell = @foam.blow(bubble) else fail Refusal.no_room
+  _ = @soap.spend(blowing.tap_price)
+  for edit puff in @puffs { puff.is_held = false }
+  @puffs.push(Puff { cell, owed: blowing.tap_area - @foam.cells[cell].area, is_held: true })
+  locate(edit @children, @foam)
+}
+
+pub fn Ride.stop_blowing(edit self) {
+  for edit puff in @puffs { puff.is_held = false }
+}
+
+// The wall that a pin would pop.
+pub fn Ride.wall_near(self, aim: Vector) -> End? {
+  wall = @foam.shape.nearest_wall(aim)
+  if @foam.shape.films[wall].distance_to(aim) <= pin_reach and @foam.can_pop(wall) {
+    wall
+  } else {
+    none
+  }
+}
+
+// Returns the film as it was just before it popped.
+pub fn Ride.pop(edit self, aim: Vector) -> Film {
+  claim if fails { identical(self, old self) }
+
+  wall = @wall_near(aim) else fail Refusal.no_wall
+  film = @foam.shape.film(wall)
+  _ = @foam.pop(wall)
+  locate(edit @children, @foam)
+  film
 }
 
 fn pass_time(edit children: List<Child>, foam: Foam) {

@@ -47,3 +47,80 @@ test "a ride that's left alone still comes to an end" {
 
   expect ride.children[3].turn.stars() == 0 and ride.stars() > 0
 }
+
+// The fourth child has just landed in the water.
+fn with_a_child_outside() -> Ride {
+  var ride = Ride(:evening, 1)
+  run(edit ride, 11)
+  expect ride.children[3].space == :outside
+  ride
+}
+
+fn area_round(ride: Ride, index: Int) -> F64 {
+  :cell(cell) = ride.children[index].space else panic("the child is outside")
+  ride.foam.cells[cell].area
+}
+
+test "a tap near a child who's outside puts a cozy bubble round them" {
+  var ride = with_a_child_outside()
+  ride.start_blowing(ride.children[3].at + Vector { x: 20.0 })
+  ride.stop_blowing()
+  expect ride.soap.drops == 6000 - 800
+  run(edit ride, 1)
+  expect_children_placed(ride)
+  expect ride.children[3].turn.enclosed == 60 and area_round(ride, 3).is_near(5300.0, 400.0)
+}
+
+test "holding on makes a larger bubble for more soap, but never one that's too roomy" {
+  var ride = with_a_child_outside()
+  ride.start_blowing(ride.children[3].at)
+  run(edit ride, 2)
+  expect area_round(ride, 3).is_near(12700.0, 500.0) and ride.puffs.is_empty()
+  expect 4450 < ride.soap.drops < 4650
+}
+
+test "a bubble that's popped while it's being blown takes no more soap" {
+  var ride = with_a_child_outside()
+  ride.start_blowing(ride.children[3].at)
+  ring = ride.foam.walls_of(ride.puffs[0].cell)[0]
+  _ = ride.pop(ride.foam.shape.film(ring).point_at(0.5))
+  run(edit ride, 1)
+  expect ride.children[3].space == :outside and ride.soap.drops == 6000 - 800 + 240
+}
+
+test "blowing is refused beyond the pool, and when the soap has run out" {
+  var ride = Ride(:morning, 1)
+  expect ride.start_blowing(Vector { x: 380.0 }) fails Refusal.beyond_pool
+  for step in 0..7 { ride.start_blowing(Vector.polar(F64(step) * 0.7, 300.0)) }
+  expect ride.start_blowing(Vector.polar(5.5, 300.0)) fails Refusal.no_soap
+  expect ride.soap.drops == 400
+}
+
+test "blowing is refused once the pool is full" {
+  var ride = Ride(:morning, 1)
+
+  // The raft starts with 192,000 of air, and the pool takes 250,000.
+  ride.foam.inflate(1, 57000.0)
+  ride.start_blowing(Vector { x: 300.0 })
+  expect ride.start_blowing(Vector { x: -300.0 }) fails Refusal.pool_full
+}
+
+test "a pop moves the children of the two spaces into one, and nobody else" {
+  start = with_a_child_outside()
+  for wall, film in start.foam.shape.films {
+    if film.length() < 20.0 { continue }
+    sides = [start.foam.net.left_of(wall), start.foam.net.right_of(wall)]
+    var ride = copy start
+    _ = ride.pop(film.point_at(0.5))
+    [merged] = sides.filter(side => ride.foam.has(side)) else panic("one of the two is left")
+    for index, before in start.children {
+      expect ride.children[index].space
+        == if sides.has(before.space) { merged } else { before.space }
+    }
+  }
+}
+
+test "a pin that's far from every wall pops nothing" {
+  var ride = Ride(:morning, 1)
+  expect ride.pop(Vector { x: 325.0 }) fails Refusal.no_wall
+}
