@@ -8,6 +8,7 @@ import ../foam/film { Film }
 import ../vector { Vector }
 import ./blowing { Puff }
 import ./soap { Soap }
+import ./wear
 import ./child { Child, mood_of, new_queue, next_position }
 import ./gate { landing_place }
 import ./plan { Plan }
@@ -27,6 +28,8 @@ pub table Refusal | advice: Str {
   no_wall         | "Aim at a wall to pop it."
 }
 
+pub type Event = jumped(Child) | left(Child) | burst(Film)
+
 pub type Ride {
   pub readonly plan: Plan,
   pub readonly foam: Foam,
@@ -43,7 +46,8 @@ pub type Ride {
 
 pub fn Ride.new(plan: Plan, seed: Int) -> Ride {
   var rng = random.new(seed)
-  foam = new_raft(edit rng, first_cells, first_area)
+  var foam = new_raft(edit rng, first_cells, first_area)
+  for wall in foam.shape.films.keys() { foam.set_wetness(wall, 0.45 + 0.55 * rng.float()) }
   children = new_queue(edit rng, plan)
   Ride { plan, foam, children, rng }
 }
@@ -51,7 +55,8 @@ pub fn Ride.new(plan: Plan, seed: Int) -> Ride {
 pub fn Ride.is_over(self) -> Bool { @children.all(child => child.stage == :done) }
 pub fn Ride.stars(self) -> Int { @children.sum(child => child.turn.stars()) }
 
-pub fn Ride.tick(edit self) {
+// `sponge` is where the player is rewetting, if they are. Returns what happened.
+pub fn Ride.tick(edit self, sponge: Vector? = none) -> ignorable List<Event> {
   claim @children.size == old @children.size
 
   // Only time spent enclosed counts toward a turn, and all of that does until the turn is over.
@@ -60,16 +65,22 @@ pub fn Ride.tick(edit self) {
     @children[index].turn.enclosed == before.turn.enclosed + if counts { 1 } else { 0 }
   }
 
+  var events = List<Event>()
   @ticks += 1
   pass_time(edit @children, @foam)
-  let_out(edit @children, @ticks)
-  let_in(edit @children, edit @rng, @foam, @plan, @ticks)
+  let_out(edit @children, @ticks, edit events)
+  let_in(edit @children, edit @rng, @foam, @plan, @ticks, edit events)
   move_children(edit @children, @foam)
+
   @soap.refill()
   blowing.blow_puffs(edit @puffs, edit @foam, edit @soap)
+  wear.dry_films(edit @foam, @children, @plan.dryness)
+  if sponge is some(at) { wear.rewet_films(edit @foam, edit @soap, at) }
+  burst_a_wall(edit @foam, @children, @puffs, edit events)
   @foam.seep()
   @foam.move()
   locate(edit @children, @foam)
+  events
 }
 
 // Starts a bubble, which goes on growing until `stop_blowing`.
@@ -122,14 +133,24 @@ fn pass_time(edit children: List<Child>, foam: Foam) {
   }
 }
 
-fn let_out(edit children: List<Child>, now: Int) {
+fn let_out(edit children: List<Child>, now: Int, edit events: List<Event>) {
   for edit child in children {
-    if child.stage == :riding and child.turn.is_over() { (child.stage, child.since) = (:done, now) }
+    if child.stage == :riding and child.turn.is_over() {
+      child = Child { ..child, stage: :done, since: now, space: :outside }
+      events.push(:left(child))
+    }
   }
 }
 
 // The next child jumps in when it's their time, or sooner if the pool is nearly empty.
-fn let_in(edit children: List<Child>, edit rng: Rng, foam: Foam, plan: Plan, now: Int) {
+fn let_in(
+  edit children: List<Child>,
+  edit rng: Rng,
+  foam: Foam,
+  plan: Plan,
+  now: Int,
+  edit events: List<Event>,
+) {
   index = children.find_where(child => child.stage == :queuing) else return
   last_jump =
     children.filter(child => child.stage == :riding).map(child => child.since).max() else 0
@@ -143,6 +164,8 @@ fn let_in(edit children: List<Child>, edit rng: Rng, foam: Foam, plan: Plan, now
     at,
     space: foam.space_at(at),
   }
+
+  events.push(:jumped(children[index]))
 }
 
 fn move_children(edit children: List<Child>, foam: Foam) {
@@ -151,6 +174,12 @@ fn move_children(edit children: List<Child>, foam: Foam) {
       children[index].at = next_position(foam, children, children[index])
     }
   }
+}
+
+fn burst_a_wall(edit foam: Foam, children: [Child], puffs: [Puff], edit events: List<Event>) {
+  wall = wear.find_bursting_wall(foam, children, puffs.map(puff => puff.cell)) else return
+  film = foam.shape.film(wall)
+  if foam.pop(wall) is not none { events.push(:burst(film)) }
 }
 
 fn space_of(foam: Foam, child: Child) -> Space {
