@@ -67,6 +67,20 @@ pub fn Film.nearest_to(self, point: Vector) -> Vector {
 
 pub fn Film.distance_to(self, point: Vector) -> F64 { @nearest_to(point).distance_to(point) }
 
+// How often the film crosses the line from a point toward +x with that point on its left, less how
+// often with it on its right.
+pub fn Film.crossings_beyond(self, point: Vector) -> Int {
+  var crossings = 0
+  for index in 0..@links() {
+    from = @beads[index].at
+    to = @beads[index + 1].at
+    if from.y <= point.y < to.y and (to - from).cross(point - from) > 0.0 { crossings += 1 }
+    if to.y <= point.y < from.y and (to - from).cross(point - from) < 0.0 { crossings -= 1 }
+  }
+
+  crossings
+}
+
 pub fn Film.reversed(self) -> Film { Film { beads: @beads.reversed(), wetness: @wetness } }
 
 // The two films that come of cutting this one in the middle of a link.

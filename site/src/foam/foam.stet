@@ -16,10 +16,11 @@ const spare_air = 190.0
 
 // A cell with less air than this vanishes.
 const least_air = 350.0
+const most_touches_a_tick = 4
 
 // Through a wall that's half dry, a cell gains this much area a second for each side over six, and
 // loses as much for each side under six. That's von Neumann's law, which follows from the angles.
-pub const growth_per_side = 70.0
+pub const growth_per_side = 110.0
 const permeability = growth_per_side / (motion.tension * pi / 3.0)
 
 pub type Foam {
@@ -54,8 +55,11 @@ pub fn Foam.has(self, space: Space) -> Bool { @air.has(space) }
 pub fn Foam.space_at(self, point: Vector) -> Space {
   claim @has(result)
 
-  end = @shape.end_facing(point) else return :outside
-  @net.left_of(end)
+  for space, winding in @shape.windings(@net, point) {
+    if winding > 0 and @has(space) { return space }
+  }
+
+  :outside
 }
 
 pub fn Foam.outline(self, cell: Int) -> List<Vector> { @shape.outline(@net, @cells[cell].end) }
@@ -85,7 +89,7 @@ pub fn Foam.pop(edit self, wall: End) -> Merge? {
   claim if result is some(merge) { has_merged(old self, self, merge) }
 
   if not @can_pop(wall) { return none }
-  end = if @net.right_of(wall) == :outside { -wall } else { wall }
+  end = if outlasts(@air, @net.left_of(wall), @net.right_of(wall)) { wall } else { -wall }
   kept = @net.left_of(end)
   :cell(gone) = @net.right_of(end) else panic("only a thread has the outside on both sides")
   splices = @net.remove(end)
@@ -93,6 +97,12 @@ pub fn Foam.pop(edit self, wall: End) -> Merge? {
   @air.merge(kept, gone)
   @cells = measure_cells(@net, @shape, @air)
   Merge { kept, gone }
+}
+
+// When two spaces merge, the larger keeps its name.
+fn outlasts(air: Air, space: Space, other: Space) -> Bool {
+  :cell(cell) = space else return true
+  other is :cell(other_cell) and air.held[cell] >= air.held[other_cell]
 }
 
 // One cell has ended, and its air and its walls have gone to `kept`. Every other cell has the air
@@ -138,7 +148,7 @@ pub fn Foam.inflate(edit self, cell: Int, area: F64) {
 // Draws a wall between two spots of one space. The part on that wall's left is a new cell.
 pub fn Foam.span(edit self, first: Spot, second: Spot) {
   area = enclosed_area(@shape.stretch(@net, second, first))
-  cell = @air.add_cell(@net.left_of(first.end), wisps_in(area + spare_air))
+  cell = @air.add_cell(@net.left_of(first.end), wisps_in(area + min(area / 4.0, spare_air)))
   span = @net.span(first.end, second.end, cell)
   @shape.follow_span(span, first, second)
   @cells = measure_cells(@net, @shape, @air)
@@ -147,14 +157,19 @@ pub fn Foam.span(edit self, first: Spot, second: Spot) {
 // Lets the walls move for one tick, and then rearranges them where they have to be.
 pub fn Foam.move(edit self) {
   motion.move_walls(edit @shape, @net, @cells)
-  if motion.find_flip(@shape, @net) is some(wall) {
-    @net.flip(wall)
-    @shape.follow_flip(@net, wall)
+  for wall in @shape.films.keys() {
+    if motion.should_flip(@shape, @net, wall) {
+      @net.flip(wall)
+      @shape.follow_flip(@net, wall)
+    }
   }
 
   @cells = measure_cells(@net, @shape, @air)
-  if find_touch(@shape, @net) is some(touch) { @span(touch.first, touch.second) }
-  if @find_vanishing_wall() is some(wall) { _ = @pop(wall) }
+  for _ in 0..most_touches_a_tick {
+    if @find_vanishing_wall() is some(wall) { _ = @pop(wall) }
+    touch = find_touch(@shape, @net) else break
+    @span(touch.first, touch.second)
+  }
 }
 
 // A tiny cell goes by losing its longest wall, which leaves the least to straighten out.

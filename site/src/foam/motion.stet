@@ -14,12 +14,15 @@ pub const pool_radius = 330.0
 pub const tension = 6000.0
 const drag = 5.0
 
-// No wall moves more than three units in a tick, so none can jump over another or over a child.
-pub const top_speed = 180.0
+// No wall moves more than two units in a tick, so none can jump over another or over a child.
+pub const top_speed = 120.0
 
 // The pool is a shallow dish, which keeps the raft in the middle, and its rim is springy.
-const dish_slope = 0.6
+const dish_slope = 0.4
 const rim_stiffness = 900.0
+
+// Tension doesn't stop a bead from sliding along its film, so this draws it to the middle.
+const evenness = 300.0
 
 // A junction has half a link's weight from each of its three films.
 const junction_mass = 1.5
@@ -56,8 +59,9 @@ fn move_inner_beads(edit film: Film, excess: F64) -> (Vector, Vector) {
   on_start = behind.push + behind.pull
   for index in 1..film.links() {
     ahead = link_forces(film.link(index), excess)
-    film.beads[index] =
-      pushed(film.beads[index], ahead.push + ahead.pull + behind.push - behind.pull)
+    evening = (ahead.pull + behind.pull).with_length(evenness) * (ahead.length - behind.length)
+    force = ahead.push + ahead.pull + behind.push - behind.pull + evening
+    film.beads[index] = pushed(film.beads[index], force)
     behind = ahead
   }
 
@@ -65,10 +69,14 @@ fn move_inner_beads(edit film: Film, excess: F64) -> (Vector, Vector) {
 }
 
 // A link pulls its two beads together, and passes half of the air's push to each.
-data LinkForces { pull: Vector, push: Vector }
+data LinkForces { length: F64, pull: Vector, push: Vector }
 
 fn link_forces(link: Vector, excess: F64) -> LinkForces {
-  LinkForces { pull: link.with_length(tension), push: link.turned_left() * (-excess / 2.0) }
+  LinkForces {
+    length: link.length(),
+    pull: link.with_length(tension),
+    push: link.turned_left() * (-excess / 2.0),
+  }
 }
 
 fn pushed(bead: Bead, acceleration: Vector) -> Bead {
@@ -81,21 +89,21 @@ fn pool_push(at: Vector) -> Vector {
   at * -dish_slope + (at.limited_to(pool_radius - 6.0) - at) * rim_stiffness
 }
 
-// Finds a wall that has shrunk to nearly nothing, and whose neighbors would pull it open the other
-// way.
-pub fn find_flip(shape: Shape, net: Net) -> End? {
-  for wall, film in shape.films {
-    if film.links() > 1 or film.length() > flip_length or net.is_loop(wall) { continue }
-    (near_left, near_right) = headings_beside(shape, net, wall)
-    (far_right, far_left) = headings_beside(shape, net, -wall)
-    lengthwise = (near_left + near_right - far_left - far_right).length()
-    sideways = (near_left + far_left - near_right - far_right).length()
-    if sideways > lengthwise { return wall }
-  }
-
-  none
+// Whether a wall has shrunk to nearly nothing, and its neighbors would pull it open the other way.
+pub fn should_flip(shape: Shape, net: Net, wall: End) -> Bool {
+  film = shape.films[wall]
+  if film.links() > 1 or film.length() > flip_length or net.is_loop(wall) { return false }
+  (near_left, near_right) = headings_beside(shape, net, wall)
+  (far_right, far_left) = headings_beside(shape, net, -wall)
+  lengthwise = (near_left + near_right - far_left - far_right).length()
+  sideways = (near_left + far_left - near_right - far_right).length()
+  sideways > lengthwise
 }
 
+// The directions of the other two walls at an end's junction. They're taken from the middle of the
+// short wall, which a flip doesn't move, so that it's never flipped straight back.
 fn headings_beside(shape: Shape, net: Net, end: End) -> (Vector, Vector) {
-  (shape.heading(net.next(end)), shape.heading(net.next(net.next(end))))
+  middle = shape.films[end.abs()].point_at(0.5)
+  (second, third) = (shape.bead(net.next(end), 1).at, shape.bead(net.next(net.next(end)), 1).at)
+  ((second - middle).with_length(1.0), (third - middle).with_length(1.0))
 }

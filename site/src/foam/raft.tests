@@ -27,6 +27,13 @@ test "cells with fewer than six sides shrink, and those with more grow" {
   }
 }
 
+test "a raft that isn't leaking comes to rest" {
+  var rng = random.new(2)
+  var foam = new_raft(edit rng, 24, 8000.0)
+  settle(edit foam, 20)
+  for _, film in foam.shape.films { expect film.beads.all(bead => bead.velocity.length() < 5.0) }
+}
+
 test "air seeps faster through dry walls than through wet ones" {
   var rng = random.new(1)
   var wet = new_raft(edit rng, 6, 8000.0), dry = copy wet

@@ -61,23 +61,19 @@ pub fn Shape.move_junction(edit self, net: Net, end: End, to: Bead) {
   @bead(net.next(net.next(end)), 0) = to
 }
 
-// The end whose left side a point is on, found by the first wall that's met in going toward +x.
-// It's none if no wall is met.
-pub fn Shape.end_facing(self, point: Vector) -> End? {
-  var facing: End? = none, least_x = F64.infinity()
+// How many times each space's walls wind round a point. That's 1 for the cell that it's in. Only
+// the walls that pass it on the side of +x have to be counted.
+pub fn Shape.windings(self, net: Net, point: Vector) -> Map<Space, Int> {
+  var windings = Map<Space, Int>()
   for wall, film in @films {
-    for index in 0..film.links() {
-      from = film.beads[index].at
-      to = film.beads[index + 1].at
-      if (from.y > point.y) == (to.y > point.y) { continue }
-      x = from.x + (to.x - from.x) * (point.y - from.y) / (to.y - from.y)
-      if point.x <= x < least_x {
-        (facing, least_x) = (if to.y > from.y { wall } else { -wall }, x)
-      }
+    crossings = film.crossings_beyond(point)
+    if crossings != 0 {
+      windings.get_or_insert(net.left_of(wall), 0) += crossings
+      windings.get_or_insert(net.right_of(wall), 0) -= crossings
     }
   }
 
-  facing
+  windings
 }
 
 pub fn Shape.nearest_wall(self, point: Vector) -> End {

@@ -7,7 +7,7 @@ import ./shape { Shape, Spot }
 const reach = 12.0
 
 // Two walls near one junction are always close. They only count as touching if they would shut in
-// a pocket with at least this many points round it.
+// a pocket with at least this many points round it, or are pressed nearly flat together.
 const least_pocket_points = 7
 
 // A wall from `first` to `second` would have the smaller part of their space on its left.
@@ -47,10 +47,11 @@ fn touch_between(shape: Shape, net: Net, one: Link, other: Link) -> Touch? {
   if net.left_of(first.end) != net.left_of(second.end) { return none }
 
   // Walls that face each other are walked in opposite directions.
-  if shape.direction(first).dot(shape.direction(second)) > -0.5 { return none }
+  facing = -shape.direction(first).dot(shape.direction(second))
+  if facing < 0.5 { return none }
   left = shape.stretch(net, second, first)
   right = shape.stretch(net, first, second)
-  if min(left.size, right.size) < least_pocket_points { return none }
+  if min(left.size, right.size) < least_pocket_points and facing < 0.85 { return none }
 
   // The way round the rest of the raft encloses more than any pocket, but has a negative area.
   (left_area, right_area) = (enclosed_area(left), enclosed_area(right))

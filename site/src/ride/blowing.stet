@@ -12,8 +12,8 @@ import ./soap { Soap }
 pub const tap_area = 5500.0
 pub const tap_price = 800
 const largest_area = 13000.0
-const area_a_tick = 120.0
-const price_a_tick = 18
+const area_a_tick = 90.0
+const price_a_tick = 13
 
 // With more foam than this, there would be no water left for a child to stand in.
 const most_foam = 250000.0

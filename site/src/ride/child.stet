@@ -94,7 +94,11 @@ fn away_from_walls(foam: Foam, at: Vector) -> Vector {
   var push = Vector {}
   for _, film in foam.shape.films {
     is_far = film.start().distance_to(at) > F64(film.links()) * longest_link + wall_room
-    if not is_far { push += away_from(film.nearest_to(at), at, wall_room) * 0.4 }
+    if is_far { continue }
+
+    // Squaring lets the nearest wall win when several are near.
+    away = away_from(film.nearest_to(at), at, wall_room)
+    push += away * (away.length() / wall_room)
   }
 
   push

@@ -8,6 +8,7 @@ import ../foam/film { Film }
 import ../vector { Vector }
 import ./blowing { Puff }
 import ./soap { Soap }
+import ./vents
 import ./wear
 import ./child { Child, mood_of, new_queue, next_position }
 import ./gate { landing_place }
@@ -15,6 +16,7 @@ import ./plan { Plan }
 
 const first_cells = 24
 const first_area = 8000.0
+const vent_gap = 80
 
 // A pin reaches a wall that's this near.
 const pin_reach = 26.0
@@ -73,6 +75,11 @@ pub fn Ride.tick(edit self, sponge: Vector? = none) -> ignorable List<Event> {
   move_children(edit @children, @foam)
 
   @soap.refill()
+  if @ticks % vent_gap == 0
+      and vents.blow_from_vent(edit @rng, edit @foam, @children) is some(puff) {
+    @puffs.push(puff)
+  }
+
   blowing.blow_puffs(edit @puffs, edit @foam, edit @soap)
   wear.dry_films(edit @foam, @children, @plan.dryness)
   if sponge is some(at) { wear.rewet_films(edit @foam, edit @soap, at) }

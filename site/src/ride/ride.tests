@@ -1,19 +1,4 @@
-import ../foam/soundness { is_inside }
-
-fn run(edit ride: Ride, seconds: Int) {
-  for _ in 0..seconds * ticks_a_second { ride.tick() }
-}
-
-fn riders(ride: Ride) -> List<Child> { ride.children.filter(child => child.stage == :riding) }
-
-// Each riding child is inside the outline of their own cell, and of no other.
-fn expect_children_placed(ride: Ride) {
-  for child in riders(ride) {
-    around = ride.foam.cells.keys().filter(cell => is_inside(child.at, ride.foam.outline(cell)))
-    expect around.map(cell => Space.cell(cell))
-      == if child.space == :outside { [] } else { [child.space] }
-  }
-}
+import ./riding { expect_children_placed, riders, run }
 
 test "two children jump in at once, and the rest at the ride's own pace" {
   var ride = Ride(:afternoon, 1)
@@ -74,9 +59,12 @@ test "a tap near a child who's outside puts a cozy bubble round them" {
 test "holding on makes a larger bubble for more soap, but never one that's too roomy" {
   var ride = with_a_child_outside()
   ride.start_blowing(ride.children[3].at)
-  run(edit ride, 2)
-  expect area_round(ride, 3).is_near(12700.0, 500.0) and ride.puffs.is_empty()
-  expect 4450 < ride.soap.drops < 4650
+  while not ride.puffs.is_empty() { ride.tick() }
+  expect area_round(ride, 3).is_near(12700.0, 500.0)
+
+  // Another 7,500 of area, and what leaked meanwhile, is about 90 ticks at 13 drops.
+  spent = 6000 + 4 * (ride.ticks - 660) - ride.soap.drops
+  expect 800 + 85 * 13 <= spent <= 800 + 95 * 13
 }
 
 test "a bubble that's popped while it's being blown takes no more soap" {

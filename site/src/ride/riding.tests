@@ -1,0 +1,107 @@
+// Whole rides, played by an attentive player and by a reckless one.
+import math { tau }
+import random { Rng }
+import ../foam/air { area_of }
+import ../foam/knots { Space }
+import ../foam/motion { ticks_a_second }
+import ../foam/soundness { count_crossings, expect_sound, is_inside }
+import ../vector { Vector }
+import ./child { Child, count_in, mood_of }
+import ./ride { Ride }
+import ./wear
+
+pub fn run(edit ride: Ride, seconds: Int) {
+  for _ in 0..seconds * ticks_a_second { ride.tick() }
+}
+
+pub fn riders(ride: Ride) -> List<Child> { ride.children.filter(child => child.stage == :riding) }
+
+// Each riding child is inside the outline of their own cell, and of no other.
+pub fn expect_children_placed(ride: Ride) {
+  for child in riders(ride) {
+    around = ride.foam.cells.keys().filter(cell => is_inside(child.at, ride.foam.outline(cell)))
+    expect around.map(cell => Space.cell(cell))
+      == if child.space == :outside { [] } else { [child.space] }
+  }
+}
+
+// Blows a bubble round anyone who's uncomfortable, and otherwise returns where to hold the sponge.
+fn attend(edit ride: Ride) -> Vector? {
+  for child in riders(ride) {
+    if mood_of(ride.foam, ride.children, child) != :cozy {
+      ride.start_blowing(child.at) catch _ { continue }
+      ride.stop_blowing()
+      return none
+    }
+  }
+
+  beside = ride.foam.shape.films.filter((wall, _) => {
+    [wall, -wall].any(
+      end => ride.foam.net.left_of(end) is :cell(cell) and count_in(ride.children, cell) > 0
+    )
+  })
+
+  thinnest = try beside.values().min_by(film => film.wetness)
+  if thinnest.wetness < wear.thin { thinnest.point_at(0.5) } else { none }
+}
+
+test "one move every second and a half earns most of the stars, and doing nothing earns few" {
+  set_time_limit(120s)
+  var attended = Ride(:afternoon, 1), neglected = Ride(:afternoon, 1)
+  while not attended.is_over() {
+    sponge = attend(edit attended)
+    for tick in 0..90 {
+      attended.tick(sponge: if tick < 25 { sponge } else { none })
+    }
+  }
+
+  while not neglected.is_over() { neglected.tick() }
+  expect attended.stars() >= 27 and neglected.stars() <= 15
+}
+
+test "the vents keep the raft from dwindling" {
+  var ride = Ride(:morning, 2)
+  run(edit ride, 30)
+  expect area_of(ride.foam.air.total()) > 170000.0
+}
+
+fn meddle(edit rng: Rng, edit ride: Ride) {
+  aim = Vector.polar(rng.float() * tau, rng.float().sqrt() * 330.0)
+  match rng.below(3) {
+    0 => _ = ride.pop(aim) catch _ {}
+    1 => ride.start_blowing(aim) catch _ {}
+    else => ride.start_blowing(rng.choice(riders(ride))?.at else aim) catch _ {}
+  }
+}
+
+// A child's space changes when it ends or is divided. The only other way is to be squeezed through
+// one of two walls that are closing on them.
+fn expect_no_slips(before: [Child], cells_before: [Int], after: Ride) {
+  for index, child in after.children {
+    was = before[index]
+    if was.stage != :riding or child.stage != :riding or child.space == was.space { continue }
+    is_new = child.space is :cell(cell) and not cells_before.has(cell)
+    is_pinched = after.foam.shape.films.count((_, film) => film.distance_to(child.at) < 15.0) >= 2
+    expect is_new or is_pinched or not after.foam.has(was.space)
+  }
+}
+
+test "a reckless player can't tangle the foam, or make a child walk through a wall" {
+  set_time_limit(120s)
+  seed = each(0..4)
+  var ride = Ride(:evening, seed), rng = random.new(seed)
+  while not ride.is_over() {
+    meddle(edit rng, edit ride)
+    for _ in 0..40 {
+      (children, cells) = (copy ride.children, ride.foam.cells.keys())
+      ride.tick()
+      expect_no_slips(children, cells, ride)
+    }
+
+    expect_sound(ride.foam)
+    expect_children_placed(ride)
+  }
+
+  run(edit ride, 1)
+  expect count_crossings(ride.foam) == 0
+}
