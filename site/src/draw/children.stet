@@ -1,0 +1,166 @@
+// The children, wherever they are: in the queue, in the pool, or watching after their turn.
+import browser
+import math { pi, tau }
+import ../foam/foam { Foam }
+import ../foam/motion { pool_radius, tick_seconds }
+import ../ride/child { Child, mood_of }
+import ../ride/gate { gate_angle }
+import ../ride/ride { Ride }
+import ../ride/turn { Mood, Stars }
+import ../vector { Vector }
+import ./figure { Expression, draw_figure }
+import ./gauges { side_count }
+import ./shapes {
+  Pen, alarm, cream, disc, gold, night, set_lettering, star, stroke, trace_arc, write,
+}
+
+const boardwalk_middle = pool_radius + 33.0
+const spacing = 0.105
+const leap_seconds = 0.55
+const float_seconds = 1.5
+const dial_radius = 24.0
+
+table expression_for(mood: Mood) -> Expression {
+  :cozy     => :content
+  :squeezed => :squashed
+  :lost     => :worried
+  :soaked   => :wailing
+}
+
+table complaint(mood: Mood) -> Str? {
+  :cozy     => none
+  :squeezed => "Too tight!"
+  :lost     => "Too big!"
+  :soaked   => "I'm outside!"
+}
+
+pub table expression_after(stars: Stars) -> Expression {
+  0    => :glum
+  1    => :content
+  else => :delighted
+}
+
+// `lettering` enlarges the words on a small screen.
+pub fn draw_children(pen: Pen, ride: Ride, time: F64, lettering: F64) {
+  draw_queue(pen, ride, time)
+  for child in ride.children {
+    if child.stage == :riding { draw_rider(pen, ride, child, time, lettering) }
+  }
+
+  draw_finished(pen, ride, time)
+}
+
+fn age_of(ride: Ride, child: Child) -> F64 { F64(ride.ticks - child.since) * tick_seconds }
+
+// Places are counted from the gate. The queue is on one side of it, and those who have finished are
+// on the other.
+fn boardwalk(place: F64) -> Vector { Vector.polar(gate_angle + place * spacing, boardwalk_middle) }
+
+fn eased(share: F64) -> F64 { (1.0 - (share.clamp(0.0, 1.0) * pi).cos()) / 2.0 }
+
+fn draw_queue(pen: Pen, ride: Ride, time: F64) {
+  first = ride.children.find_where(child => child.stage == :queuing) else return
+
+  // After each jump, everyone shuffles forward.
+  shuffle = if first == 0 { 0.0 } else { 1.0 - eased(age_of(ride, ride.children[first - 1])) }
+  for place, child in ride.children[first..] {
+    draw_figure(pen, child.look, :content, boardwalk(F64(place) + shuffle), 0.95, time)
+  }
+}
+
+fn draw_rider(pen: Pen, ride: Ride, child: Child, time: F64, lettering: F64) {
+  leap = age_of(ride, child) / leap_seconds
+  if leap < 1.0 {
+    draw_figure(
+      pen,
+      child.look,
+      :delighted,
+      boardwalk(0.0).mix(child.at, leap),
+      1.1 + (leap * pi).sin(),
+      time,
+    )
+    return
+  }
+
+  mood = mood_of(ride.foam, ride.children, child)
+  if mood == :soaked { draw_ripples(pen, child.at, time) }
+  draw_dial(pen, child, mood)
+  draw_figure(pen, child.look, expression_for(mood), child.at, 1.12, time)
+  draw_name(pen, ride.foam, child, lettering)
+  above = child.at - Vector { y: dial_radius + 11.0 * lettering }
+  if complaint(mood) is some(words) { draw_tag(pen, words, above, 12.0 * lettering) }
+}
+
+fn draw_name(pen: Pen, foam: Foam, child: Child, lettering: F64) {
+  words = if child.space is :cell(id) {
+    "{child.name} {side_count(foam.cells[id])}"
+  } else {
+    child.name
+  }
+
+  below = child.at + Vector { y: dial_radius + 8.0 * lettering }
+  set_lettering(pen, 11.0 * lettering)
+  pen.line_width = 3.5
+  pen.stroke_style = "rgb(15 15 60 / 0.75)"
+  pen.stroke_text(words, below.x, below.y)
+  write(pen, words, below, 11.0 * lettering, "white")
+}
+
+// The ring round a child fills as their turn goes by.
+fn draw_dial(pen: Pen, child: Child, mood: Mood) {
+  trace_arc(pen, child.at, dial_radius)
+  stroke(pen, 3.0, if mood == :cozy { "rgb(10 10 50 / 0.4)" } else { alarm })
+  if child.turn.enclosed == 0 { return }
+  trace_arc(
+    pen,
+    child.at,
+    dial_radius,
+    from: -pi / 2.0,
+    turn: tau * F64(child.turn.enclosed) / F64(child.turn.length),
+  )
+  stroke(pen, 3.0, cream)
+}
+
+fn draw_ripples(pen: Pen, center: Vector, time: F64) {
+  for ring in [0.0, 0.5] {
+    spread = (time * 0.8 + ring).floor_mod(1.0)
+    trace_arc(pen, center, dial_radius + 20.0 * spread)
+    stroke(pen, 2.0, "rgb(170 220 255 / {(0.6 * (1.0 - spread)).to_fixed(2)})")
+  }
+}
+
+fn draw_tag(pen: Pen, words: Str, center: Vector, size: F64) {
+  set_lettering(pen, size)
+  half_width = pen.measure_text(words).width / 2.0
+  pen.begin_path()
+  pen.move_to(center.x - half_width, center.y)
+  pen.line_to(center.x + half_width, center.y)
+  stroke(pen, size * 1.55, cream)
+  write(pen, words, center + Vector { y: 0.5 }, size, "#b3203c")
+}
+
+// A child floats out of the pool in a little bubble, and joins those who finished before them.
+fn draw_finished(pen: Pen, ride: Ride, time: F64) {
+  finished = ride.children.filter(child => child.stage == :done).sorted_by(child => child.since)
+  for place, child in finished {
+    share = eased(age_of(ride, child) / float_seconds)
+    at = child.at.mix(boardwalk(-1.3 - F64(place)), share)
+    size = 0.95 + 0.8 * (share * pi).sin()
+    stars = child.turn.stars()
+    draw_figure(pen, child.look, expression_after(stars), at, size, time)
+    if share < 1.0 {
+      disc(pen, at, 24.0 * size, "rgb(200 230 255 / 0.2)")
+      stroke(pen, 1.5, "rgb(255 255 255 / 0.7)")
+    }
+
+    draw_stars(pen, stars, at + Vector { y: 16.0 * size }, 5.5 * size)
+  }
+}
+
+pub fn draw_stars(pen: Pen, stars: Stars, center: Vector, radius: F64) {
+  for index in 0..stars {
+    at = center + Vector { x: (F64(index) - F64(stars - 1) / 2.0) * radius * 1.9 }
+    star(pen, at, radius * 1.3, night)
+    star(pen, at, radius, gold)
+  }
+}

@@ -1,0 +1,56 @@
+// Marks that show what the air is doing, so that a player can see trouble coming.
+import browser
+import ../foam/cell { Cell, pressure_in }
+import ../foam/foam { Foam }
+import ../foam/knots { End }
+import ../ride/child { Child, count_in }
+import ../vector { Vector }
+import ./shapes { Pen, scatter, stroke, trace_lines, write }
+
+// A wall shows its flow if its length times the difference in pressure is at least this.
+const least_flow = 900.0
+
+table Trend | arrow: Str | color: Str {
+  shrinking | "▾"        | "#ffb8d2b0"
+  steady    | ""         | "#e4ecffb0"
+  growing   | "▴"        | "#9cf5d6d0"
+}
+
+fn trend_of(cell: Cell) -> Trend {
+  if cell.sides < 6 { :shrinking } else if cell.sides > 6 { :growing } else { :steady }
+}
+
+// An arrowhead drifts through each wall, from the higher pressure to the lower.
+pub fn draw_seepage(pen: Pen, foam: Foam, time: F64) {
+  for wall, film in foam.shape.films {
+    arrow = seepage_arrow(foam, wall) else continue
+    (downwind, along) = (arrow * 3.6, arrow.turned_left() * 3.6)
+    drift = (time * 0.55 + scatter(wall)).floor_mod(1.0)
+    tip = film.point_at(0.5) + downwind * (drift * 7.0 - 3.0)
+    trace_lines(pen, [tip - downwind + along, tip, tip - downwind - along])
+    stroke(pen, 1.5, "rgb(255 255 255 / {(2.6 * drift * (1.0 - drift)).to_fixed(2)})")
+  }
+}
+
+// The direction in which air is passing through a wall, unless that's very little.
+fn seepage_arrow(foam: Foam, wall: End) -> Vector? {
+  film = foam.shape.films[wall]
+  excess = pressure_in(foam.cells, foam.net.left_of(wall))
+    - pressure_in(foam.cells, foam.net.right_of(wall))
+  if excess.abs() * film.length() < least_flow { return none }
+  (film.point_at(0.6) - film.point_at(0.4)).turned_left().with_length(-excess.sign())
+}
+
+// How many sides a cell has, and which way that sends it, as in "5▾".
+pub fn side_count(cell: Cell) -> Text { "{cell.sides}{trend_of(cell).arrow}" }
+
+// A cell that has a child in it shows its count beside their name instead.
+pub fn draw_side_counts(pen: Pen, foam: Foam, children: [Child], lettering: F64) {
+  for id, cell in foam.cells {
+    if cell.area > 1200.0
+        and count_in(children, id) == 0
+        and foam.space_at(cell.center) == :cell(id) {
+      write(pen, side_count(cell), cell.center, 14.0 * lettering, trend_of(cell).color)
+    }
+  }
+}
