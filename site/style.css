@@ -1,11 +1,17 @@
 @import "stet/look";
 
-@palette { color: #ffc94d }
+@palette { color: #a78bfa }
 
 :root {
   --radius: 12px;
   --font-heading: "Cooper Black", Georgia, "Liberation Serif", serif;
   --night: #171233;
+  --panel: #261e4d;
+  --gold: #ffd166;
+  --cream: #fff4dc;
+  --mint: #7ee8c7;
+  --alarm: #ff8593;
+  --quiet: #b9b1dc;
 }
 
 body { margin: 0; background: var(--night) }
@@ -30,3 +36,124 @@ body { margin: 0; background: var(--night) }
 
 /* The pool's canvas shows 800 by 800 of the fairground's 2,000 by 1,000. */
 .fairground { left: -75%; top: -12.5%; width: 250%; height: 125% }
+
+/* The booth has a striped awning along its top. */
+.booth {
+  display: flex;
+  flex-direction: column;
+  gap: 0.9rem;
+  padding: 3.1rem 1.25rem 1.25rem;
+  overflow-y: auto;
+  color: var(--cream);
+  background:
+    radial-gradient(circle at 25% 0, #d9435b 0.72rem, transparent 0.76rem) 0 1.2rem / 3rem 1rem repeat-x local,
+    radial-gradient(circle at 75% 0, var(--cream) 0.72rem, transparent 0.76rem) 0 1.2rem / 3rem 1rem repeat-x local,
+    linear-gradient(90deg, #d9435b 50%, var(--cream) 50%) 0 0 / 3rem 1.22rem repeat-x local,
+    linear-gradient(#221a48, var(--night) 60%);
+  box-shadow: 0 0 2rem #000a;
+  z-index: 1;
+}
+
+.booth p, .booth h1, .booth h2, .booth ul, .booth dl { margin: 0 }
+.booth ul { padding: 0; list-style: none }
+.booth > p { font-size: 0.95rem; line-height: 1.5 }
+.booth > p strong, .stars { color: var(--gold) }
+.booth .muted { color: var(--quiet); font-size: 0.875rem }
+.booth h1 { font-size: 1.35rem }
+
+.marquee h1 { font-size: 2.6rem; line-height: 1.02 }
+.marquee h1.stars { font-size: 2.2rem }
+
+.booth .eyebrow, .tally dt, .roster h2 {
+  color: var(--quiet);
+  font: 600 0.72rem / 1.8 var(--font-sans);
+  letter-spacing: 0.09em;
+  text-transform: uppercase;
+}
+
+.shimmer {
+  background: linear-gradient(100deg, #8ff5dc, #9cc2ff, #f5a3e6, #8ff5dc) 0 0 / 200%;
+  background-clip: text;
+  color: transparent;
+}
+
+/* Each ride is a ticket, with a notch at each end of its perforation. */
+.tickets { display: grid; gap: 0.6rem; margin-top: 0.4rem }
+
+.ticket {
+  display: grid;
+  grid-template-columns: 1fr 4.6rem;
+  align-items: center;
+  gap: 0;
+  padding: 0 0 0 1rem;
+  border-radius: 8px;
+  color: #2a1640;
+  text-align: start;
+  background:
+    radial-gradient(circle at calc(100% - 4.6rem) 0, var(--night) 6px, transparent 6.5px),
+    radial-gradient(circle at calc(100% - 4.6rem) 100%, var(--night) 6px, transparent 6.5px),
+    var(--paper);
+  transition: rotate 0.15s, filter 0.15s;
+}
+
+.ticket:hover { rotate: -1deg; filter: brightness(1.07) }
+.ticket-morning { --paper: var(--gold) }
+.ticket-afternoon { --paper: var(--mint) }
+.ticket-evening { --paper: #f5a9e2 }
+.ticket strong { display: block; font: 700 1.2rem var(--font-heading) }
+.ticket small { color: inherit; font-size: 0.8rem }
+
+.stub {
+  display: grid;
+  place-content: center;
+  height: 4.3rem;
+  border-left: 2px dashed #2a164055;
+  font-weight: 700;
+  text-align: center;
+}
+
+.tally { display: grid; grid-template-columns: repeat(3, 1fr) }
+.tally dd { margin: 0; font: 700 1.5rem / 1.1 var(--font-heading); font-variant-numeric: lining-nums }
+
+.roster h2, .roster li {
+  display: grid;
+  grid-template-columns: 3rem 1fr 4.2rem 2.9rem;
+  align-items: center;
+  gap: 0.4rem;
+  padding: 0 0.6rem;
+}
+
+.roster h2 { letter-spacing: 0.03em; white-space: nowrap }
+.roster h2 :first-child { grid-column: span 2 }
+.roster h2 :last-child, .seconds { text-align: end; font-variant-numeric: tabular-nums }
+.roster p { padding: 0.4rem 0.6rem }
+.roster li { height: 1.9rem; margin-top: 0.2rem; border-radius: 8px; background: var(--panel); font-size: 0.875rem }
+.roster li { --fill: var(--mint) }
+.roster li.unhappy { --fill: var(--alarm); background: #4d1d40 }
+.mood { color: var(--fill) }
+
+.booth progress { width: 100%; height: 0.5rem; appearance: none; border: 0; border-radius: 1rem; overflow: hidden; background: #0007 }
+.booth progress::-webkit-progress-bar { background: none }
+.booth progress::-webkit-progress-value { background: var(--fill) }
+.booth progress::-moz-progress-bar { background: var(--fill) }
+
+.choices { display: grid; grid-template-columns: 1fr 1fr; gap: 0.5rem }
+.choices .primary, .choices .whole { grid-column: span 2 }
+.verdicts { display: grid; grid-template-columns: 1fr 1fr; gap: 0.25rem 0.5rem }
+
+.verdicts li {
+  display: flex;
+  justify-content: space-between;
+  align-items: baseline;
+  padding: 0.25rem 0.6rem;
+  border-radius: 8px;
+  background: var(--panel);
+  font-size: 0.875rem;
+}
+
+/* In a tall window, the booth goes under the pool. */
+@media (orientation: portrait) {
+  .fair { grid-template: min(100vw, 62dvh) auto / minmax(0, 1fr); min-height: 100dvh }
+  .booth { padding: 2.4rem 1rem 1rem; gap: 0.7rem }
+  .marquee h1 { font-size: 1.9rem }
+}

@@ -1,11 +1,44 @@
-import test_tabs { css, open_tab, wait }
+import test_tabs { css, wait }
+import ./playing { open_fair, ride_after, start_ride }
 
 with test_tabs
 
-test "the raft floats in the middle of the pool" {
-  tab = open_tab("/")
-  wait(100ms)
+test "the welcome offers three rides, beside a raft in the pool" {
+  tab = open_fair()
+  expect tab.texts(css(".ticket small"))
+    == ["6 children, 25 s each", "12 children, 30 s each", "20 children, 35 s each"]
+  wait(500ms)
   side = tab.bounding_box(css("#pool")).width
   expect tab.color_at(css("#pool"), side / 2.0, side / 2.0).a > 0
   expect tab.color_at(css("#pool"), 5.0, 5.0).a == 0
+}
+
+test "the booth counts the children, and only counts down for those who are enclosed" {
+  tab = start_ride(:evening)
+  expect tab.is_visible("Nobody is in the pool just now.")
+  expect tab.texts(css(".tally dd")) == ["20", "0", "0"]
+
+  // The children jump in after 1, 2, 6 and 10 seconds, and the fourth lands in the water.
+  wait(13.5s)
+  expect tab.texts(css(".tally dd")) == ["16", "0", "0"]
+  expect tab.texts(css(".name")) == ride_after(:evening, 0).children[..4].map(child => child.name)
+  expect tab.texts(css(".seconds")) == ["23 s", "24 s", "28 s", "35 s"]
+  expect tab.texts(css(".mood"))[3] == "Outside"
+
+  // Three and a half seconds outside cost 28% of a child's comfort.
+  comfort = tab.attribute(css(".roster li:nth-child(4) progress"), "value")
+  expect comfort == "72"
+}
+
+test "a ride ends with each child's stars, and the next one starts afresh" {
+  set_time_limit(180s)
+  tab = start_ride(:morning)
+  wait(75s)
+  ride = ride_after(:morning, 75)
+  expect tab.texts(css("h1")) == ["{ride.stars()} of 18 stars"]
+  verdicts = ["left early", "★", "★★", "★★★"]
+  expect tab.texts(css(".verdicts span"))
+    == ride.children.map(child => Text(verdicts[child.turn.stars()]))
+  tab.click("Next: Afternoon rush")
+  expect tab.texts(css(".tally dd")) == ["12", "0", "0"]
 }

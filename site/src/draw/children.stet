@@ -2,8 +2,8 @@
 import browser
 import math { pi, tau }
 import ../foam/foam { Foam }
-import ../foam/motion { pool_radius, tick_seconds }
-import ../ride/child { Child, mood_of }
+import ../foam/motion { pool_radius }
+import ../ride/child { Child }
 import ../ride/gate { gate_angle }
 import ../ride/ride { Ride }
 import ../ride/turn { Mood, Stars }
@@ -50,8 +50,6 @@ pub fn draw_children(pen: Pen, ride: Ride, time: F64, lettering: F64) {
   draw_finished(pen, ride, time)
 }
 
-fn age_of(ride: Ride, child: Child) -> F64 { F64(ride.ticks - child.since) * tick_seconds }
-
 // Places are counted from the gate. The queue is on one side of it, and those who have finished are
 // on the other.
 fn boardwalk(place: F64) -> Vector { Vector.polar(gate_angle + place * spacing, boardwalk_middle) }
@@ -62,14 +60,14 @@ fn draw_queue(pen: Pen, ride: Ride, time: F64) {
   first = ride.children.find_where(child => child.stage == :queuing) else return
 
   // After each jump, everyone shuffles forward.
-  shuffle = if first == 0 { 0.0 } else { 1.0 - eased(age_of(ride, ride.children[first - 1])) }
+  shuffle = if first == 0 { 0.0 } else { 1.0 - eased(ride.seconds_since(ride.children[first - 1])) }
   for place, child in ride.children[first..] {
     draw_figure(pen, child.look, :content, boardwalk(F64(place) + shuffle), 0.95, time)
   }
 }
 
 fn draw_rider(pen: Pen, ride: Ride, child: Child, time: F64, lettering: F64) {
-  leap = age_of(ride, child) / leap_seconds
+  leap = ride.seconds_since(child) / leap_seconds
   if leap < 1.0 {
     draw_figure(
       pen,
@@ -82,7 +80,7 @@ fn draw_rider(pen: Pen, ride: Ride, child: Child, time: F64, lettering: F64) {
     return
   }
 
-  mood = mood_of(ride.foam, ride.children, child)
+  mood = ride.mood_of(child)
   if mood == :soaked { draw_ripples(pen, child.at, time) }
   draw_dial(pen, child, mood)
   draw_figure(pen, child.look, expression_for(mood), child.at, 1.12, time)
@@ -141,9 +139,9 @@ fn draw_tag(pen: Pen, words: Str, center: Vector, size: F64) {
 
 // A child floats out of the pool in a little bubble, and joins those who finished before them.
 fn draw_finished(pen: Pen, ride: Ride, time: F64) {
-  finished = ride.children.filter(child => child.stage == :done).sorted_by(child => child.since)
+  finished = ride.at_stage(:done).sorted_by(child => child.since)
   for place, child in finished {
-    share = eased(age_of(ride, child) / float_seconds)
+    share = eased(ride.seconds_since(child) / float_seconds)
     at = child.at.mix(boardwalk(-1.3 - F64(place)), share)
     size = 0.95 + 0.8 * (share * pi).sin()
     stars = child.turn.stars()

@@ -7,3 +7,6 @@ pub table Plan | title: Str       | children: Int | gap: Int | turn: Int | dryne
 }
 
 pub fn Plan.most_stars(self) -> Int { @children * 3 }
+
+// The next harder ride.
+pub fn Plan.next(self) -> Plan? { Plan.all.get(Int(self) + 1) }

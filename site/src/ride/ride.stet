@@ -2,15 +2,16 @@
 import random { Rng }
 import ../foam/foam { Foam }
 import ../foam/knots { End, Space }
-import ../foam/motion { pool_radius, ticks_a_second }
+import ../foam/motion { pool_radius, tick_seconds, ticks_a_second }
 import ../foam/raft { new_raft }
 import ../foam/film { Film }
 import ../vector { Vector }
 import ./blowing { Puff }
 import ./soap { Soap }
+import ./turn { Mood }
 import ./vents
 import ./wear
-import ./child { Child, mood_of, new_queue, next_position }
+import ./child { Child, Stage, mood_of, new_queue, next_position }
 import ./gate { landing_place }
 import ./plan { Plan }
 
@@ -56,6 +57,15 @@ pub fn Ride.new(plan: Plan, seed: Int) -> Ride {
 
 pub fn Ride.is_over(self) -> Bool { @children.all(child => child.stage == :done) }
 pub fn Ride.stars(self) -> Int { @children.sum(child => child.turn.stars()) }
+
+pub fn Ride.at_stage(self, stage: Stage) -> List<Child> {
+  @children.filter(child => child.stage == stage)
+}
+
+pub fn Ride.mood_of(self, child: Child) -> Mood { mood_of(@foam, @children, child) }
+
+// How long it is since a child jumped in, or since they left.
+pub fn Ride.seconds_since(self, child: Child) -> F64 { F64(@ticks - child.since) * tick_seconds }
 
 // `sponge` is where the player is rewetting, if they are. Returns what happened.
 pub fn Ride.tick(edit self, sponge: Vector? = none) -> ignorable List<Event> {

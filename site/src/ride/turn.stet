@@ -1,5 +1,6 @@
 // One child's turn in the foam: how much of it has gone by, and how comfortable it has been.
 import ../foam/knots { Space }
+import ../foam/motion { ticks_a_second }
 
 // A child is cozy with this much of a cell's area, or anything between.
 pub const least_room = 4000.0
@@ -45,6 +46,8 @@ pub fn Turn.new(length: Int) -> Turn {
 }
 
 pub fn Turn.is_complete(self) -> Bool { @enclosed == @length }
+
+pub fn Turn.seconds_left(self) -> Int { (@length - @enclosed).ceil_div(ticks_a_second) }
 
 // A child whose comfort runs out goes home early.
 pub fn Turn.is_over(self) -> Bool { @is_complete() or @comfort == 0 }
