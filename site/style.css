@@ -23,6 +23,7 @@ body { margin: 0; background: var(--night) }
 }
 
 .stage {
+  position: relative;
   container-type: size;
   display: grid;
   place-items: center;
@@ -32,10 +33,27 @@ body { margin: 0; background: var(--night) }
 
 .scene { position: relative; width: 100cqmin; height: 100cqmin }
 .scene canvas { position: absolute; max-width: none }
-#pool { inset: 0; width: 100%; height: 100% }
+#pool { inset: 0; width: 100%; height: 100%; cursor: crosshair; user-select: none }
+.phase-riding #pool { touch-action: none }
 
 /* The pool's canvas shows 800 by 800 of the fairground's 2,000 by 1,000. */
 .fairground { left: -75%; top: -12.5%; width: 250%; height: 125% }
+
+/* Says why a press did nothing. */
+.advice {
+  position: absolute;
+  top: 0.8rem;
+  margin: 0 0.5rem;
+  padding: 0.45rem 1.1rem;
+  border-radius: 2rem;
+  color: #8f1530;
+  background: var(--cream);
+  box-shadow: 0 2px 1rem #0008;
+  font-weight: 600;
+  pointer-events: none;
+}
+
+.advice:empty { opacity: 0 }
 
 /* The booth has a striped awning along its top. */
 .booth {
@@ -115,6 +133,28 @@ body { margin: 0; background: var(--night) }
 .tally { display: grid; grid-template-columns: repeat(3, 1fr) }
 .tally dd { margin: 0; font: 700 1.5rem / 1.1 var(--font-heading); font-variant-numeric: lining-nums }
 
+.tools { display: grid; grid-template-columns: repeat(3, 1fr); gap: 0.5rem }
+
+.tools button {
+  position: relative;
+  display: grid;
+  justify-items: center;
+  gap: 0.15rem;
+  padding: 0.65rem 0 0.5rem;
+  border-radius: var(--radius);
+  color: var(--cream);
+  background: var(--panel);
+  font-weight: 700;
+}
+
+.tools button:hover { background: #362b6b }
+.tools button[aria-pressed="true"] { color: #2a1640; background: var(--gold) }
+.tools svg { width: 1.6rem; height: 1.6rem }
+.booth .hint { min-height: 2.6rem; margin-top: -0.3rem }
+.soap { --fill: linear-gradient(90deg, #8ff5dc, #9cc2ff, #f5a3e6); display: flex; font-weight: 700; align-items: center; gap: 0.7rem }
+.soap.low { --fill: var(--alarm) }
+.booth .soap progress { height: 0.9rem }
+
 .roster h2, .roster li {
   display: grid;
   grid-template-columns: 3rem 1fr 4.2rem 2.9rem;
@@ -133,8 +173,8 @@ body { margin: 0; background: var(--night) }
 .mood { color: var(--fill) }
 
 .booth progress { width: 100%; height: 0.5rem; appearance: none; border: 0; border-radius: 1rem; overflow: hidden; background: #0007 }
-.booth progress::-webkit-progress-bar { background: none }
-.booth progress::-webkit-progress-value { background: var(--fill) }
+.booth progress::-webkit-progress-bar { height: 100%; background: none }
+.booth progress::-webkit-progress-value { height: 100%; background: var(--fill) }
 .booth progress::-moz-progress-bar { background: var(--fill) }
 
 .choices { display: grid; grid-template-columns: 1fr 1fr; gap: 0.5rem }

@@ -4,6 +4,7 @@ import ./playing { open_fair, ride_after, start_ride }
 with test_tabs
 
 test "the welcome offers three rides, beside a raft in the pool" {
+  set_time_limit(120s)
   tab = open_fair()
   expect tab.texts(css(".ticket small"))
     == ["6 children, 25 s each", "12 children, 30 s each", "20 children, 35 s each"]
@@ -14,6 +15,7 @@ test "the welcome offers three rides, beside a raft in the pool" {
 }
 
 test "the booth counts the children, and only counts down for those who are enclosed" {
+  set_time_limit(120s)
   tab = start_ride(:evening)
   expect tab.is_visible("Nobody is in the pool just now.")
   expect tab.texts(css(".tally dd")) == ["20", "0", "0"]

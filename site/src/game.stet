@@ -1,8 +1,11 @@
 // The page's state, and the clock that runs the ride.
 import router
+import ./draw/effects { Spray, spray_seconds }
+import ./foam/film { Film }
 import ./foam/motion { tick_seconds }
 import ./ride/plan { Plan }
-import ./ride/ride { Ride }
+import ./ride/ride { Event, Refusal, Ride }
+import ./vector { Vector }
 
 // A hidden tab gets no frames, so a long gap between two counts as this many seconds.
 const longest_frame = 0.25
@@ -10,11 +13,24 @@ const longest_frame = 0.25
 // The last child takes this many seconds to float out of the pool.
 const closing_seconds = 2.0
 
+// A sponge goes on working for this many ticks after it's lifted, so that a tap does some good.
+const dab_ticks = 20
+
+// With fewer drops of soap than this, the sponge is as good as dry.
+const least_drops = 20
+
 // Behind the welcome, a ride runs by itself.
 pub type Phase = welcome | riding | finished
 
 pub var phase = Phase.welcome
 pub var ride = new_ride(:evening)
+
+pub var sprays = List<Spray>()
+pub live is_running = @phase != :finished
+
+data Dab { at: Vector, ticks_left: Int }
+
+var dab: Dab? = none
 
 // The seconds for which the page has been moving.
 pub var time = 0.0
@@ -28,15 +44,25 @@ fn new_ride(plan: Plan) -> Ride {
   Ride(plan, chosen else Random.below(1_000_000_000))
 }
 
-pub fn start(plan: Plan) {
+pub fn start(plan: Plan) { begin(:riding, plan) }
+pub fn show_welcome() { begin(:welcome, :evening) }
+
+fn begin(phase: Phase, plan: Plan) {
+  @phase = phase
   @ride = new_ride(plan)
-  @phase = :riding
+  @dab = none
 }
 
-pub fn show_welcome() {
-  @ride = new_ride(:evening)
-  @phase = :welcome
+pub fn start_blowing(aim: Vector) { @ride.start_blowing(aim) }
+pub fn stop_blowing() { @ride.stop_blowing() }
+pub fn pop(aim: Vector) { spray(@ride.pop(aim)) }
+
+pub fn rewet(aim: Vector) {
+  @dab = Dab { at: aim, ticks_left: dab_ticks }
+  if @ride.soap.drops < least_drops { fail Refusal.no_soap }
 }
+
+fn spray(film: Film) { @sprays.push(Spray { film, born: @time }) }
 
 pub fn advance(frame_seconds: F64) {
   seconds = min(frame_seconds, longest_frame)
@@ -47,13 +73,20 @@ pub fn advance(frame_seconds: F64) {
   ticks = (@spare_time / tick_seconds).round().to_int_clamped(low: 0)
   @spare_time -= F64(ticks) * tick_seconds
   for _ in 0..ticks { tick() }
+  oldest = @time - spray_seconds
+  @sprays.retain(spray => spray.born > oldest)
 }
 
 fn tick() {
-  if @phase == :finished { return }
-  @ride.tick()
+  if not @is_running { return }
+  for event in @ride.tick(sponge: @dab?.at) { show(event) }
+  if @dab is some(dab) { @dab = if dab.ticks_left > 1 { Dab { ..dab, ticks_left: dab.ticks_left - 1 } } else { none } }
   if not has_emptied(@ride) { return }
   if @phase == :welcome { show_welcome() } else { @phase = :finished }
+}
+
+fn show(event: Event) {
+  if event is :burst(film) { spray(film) }
 }
 
 fn has_emptied(ride: Ride) -> Bool {

@@ -1,8 +1,9 @@
 // What the page tests share. Each opens raft 1, so that it can work out the same ride by itself.
-import test_tabs { BrowserTab, open_tab }
+import test_tabs { BrowserTab, TestColor, css, open_tab }
 import ./ride/plan { Plan }
 import ./ride/ride { Ride }
 import ./ride/riding { run }
+import ./vector { Vector }
 
 // Four frames a second is the least at which the ride keeps up with the clock.
 pub fn open_fair() -> BrowserTab {
@@ -22,4 +23,29 @@ pub fn ride_after(plan: Plan, seconds: Int) -> Ride {
   var ride = Ride(plan, 1)
   run(edit ride, seconds)
   ride
+}
+
+// A place in the pool, in pixels from the canvas's corner.
+pub fn pixel_of(tab: BrowserTab, place: Vector) -> Vector {
+  (place + Vector { x: 400.0, y: 400.0 }) * (tab.bounding_box(css("#pool")).width / 800.0)
+}
+
+pub fn point_to(tab: BrowserTab, place: Vector) {
+  pixel = pixel_of(tab, place)
+  tab.point_at(css("#pool"), pixel.x, pixel.y)
+}
+
+pub fn click_at(tab: BrowserTab, place: Vector) {
+  point_to(tab, place)
+  tab.pointer_down()
+  tab.pointer_up()
+}
+
+pub fn color_of(tab: BrowserTab, place: Vector) -> TestColor {
+  pixel = pixel_of(tab, place)
+  tab.color_at(css("#pool"), pixel.x, pixel.y)
+}
+
+pub fn soap_percent(tab: BrowserTab) -> Int {
+  (tab.attribute(css(".soap progress"), "value") else "").to_int() else panic("the soap has no level")
 }

@@ -5,7 +5,10 @@ import ./draw/fairground { draw_fairground, fairground_height, fairground_width 
 import ./draw/shapes { Pen, fresh_pen }
 import ./draw/children { draw_children }
 import ./draw/gauges { draw_seepage, draw_side_counts }
+import ./draw/effects { draw_spray, draw_tool }
 import ./game
+import ./hand
+import ./vector { Vector }
 
 // The pool's canvas shows a square this wide.
 const pool_view = 800.0
@@ -26,6 +29,8 @@ fn draw_pool(pen: Pen) {
   draw_foam(pen, game.ride.foam, game.time)
   draw_seepage(pen, game.ride.foam, game.time)
   draw_side_counts(pen, game.ride.foam, game.ride.children, lettering())
+  for spray in game.sprays { draw_spray(pen, spray, game.time) }
+  if hand.aim is some(aim) and game.is_running { draw_tool(pen, game.ride, hand.tool, aim, hand.is_pressing, game.time) }
   draw_children(pen, game.ride, game.time, lettering())
 }
 
@@ -43,16 +48,60 @@ fn animate(canvas: HTMLCanvasElement) {
     if fresh_pen(canvas, pool_view, pool_view, resolution()) is some(pen) { draw_pool(pen) }
 
     now = await Window.next_frame()
+    hand.keep_pressing()
     game.advance((now - last_frame) / 1000.0)
     last_frame = now
   }
+}
+
+// The event gives pixels on the screen, and the pool may be drawn at any size.
+fn point_of(event: PointerEvent) -> Vector {
+  Vector { x: event.x / event.width - 0.5, y: event.y / event.height - 0.5 } * pool_view
 }
 
 pub view Stage() {
   <div class="stage">
     <div class="scene">
       <canvas class="fairground" aria-hidden="true" on.mount={await keep_painted(element)}></canvas>
-      <canvas id="pool" role="img" aria-label="The pool" on.mount={await animate(element)}></canvas>
+      <Pool/>
     </div>
+    <p class="advice" role="status">if hand.refusal is some(refusal) { {refusal.advice} }</p>
   </div>
+}
+
+view Pool() {
+  // Only the pointer that pressed last has the hand, so another finger can't move it or let go.
+  var holder: Int? = none
+
+  fn press(event: PointerEvent) {
+    if event.button != 0 { return }
+    @holder = event.id
+    hand.release()
+    hand.aim_at(point_of(event))
+    hand.press()
+  }
+
+  fn follow(event: PointerEvent) {
+    if @holder is none or @holder == event.id { hand.aim_at(point_of(event)) }
+  }
+
+  fn lift(event: PointerEvent) {
+    if @holder != event.id { return }
+    @holder = none
+    hand.release()
+    if event.touch { hand.aim_at(none) }
+  }
+
+  <canvas
+    id="pool"
+    role="img"
+    aria-label="The pool"
+    on.mount={await animate(element)}
+    on.pointerdown={press(event)}
+    on.pointermove={follow(event)}
+    on.pointerup={lift(event)}
+    on.pointercancel={lift(event)}
+    on.pointerleave={if @holder is none { hand.aim_at(none) }}
+    on.contextmenu={if hand.is_pressing { event.prevent_default() }}
+  ></canvas>
 }

@@ -2,6 +2,7 @@
 import ../game
 import ../ride/child { Child }
 import ../ride/turn { Mood, full_comfort }
+import ./toolbox { Toolbox }
 
 pub view Riding() {
   <header class="row">
@@ -12,6 +13,7 @@ pub view Riding() {
     <div><dt>"Finished"</dt><dd>{game.ride.at_stage(:done).size}</dd></div>
     <div><dt>"Stars"</dt><dd class="stars">{game.ride.stars()}</dd></div>
   </dl>
+  <Toolbox/>
   <Roster/>
 }
 

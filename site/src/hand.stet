@@ -1,0 +1,74 @@
+// The player's hand: which tool it holds, where it's aimed, and whether it's pressing.
+import ./game
+import ./ride/ride { Refusal }
+import ./vector { Vector }
+
+pub table Tool | label: Str | hint: Str {
+  blow         | "Blow"     | "Press on a child or anywhere in the pool. Hold for a bigger bubble."
+  pop          | "Pop"      | "Press on a wall to merge the two spaces beside it. It takes no soap."
+  rewet        | "Rewet"    | "Rub gold and red walls before they burst. Wet walls leak less too."
+}
+
+var chosen = Tool.blow
+
+// The bubbles behind the welcome can be popped for fun.
+pub live tool = if game.phase == :welcome { Tool.pop } else { @chosen }
+
+pub var aim: Vector? = none
+pub var is_pressing = false
+
+// Why the last press did nothing.
+pub var refusal: Refusal? = none
+
+pub fn choose(tool: Tool) {
+  release()
+  @chosen = tool
+}
+
+pub fn aim_at(point: Vector?) { @aim = point }
+
+pub fn press() {
+  at = @aim else return
+  if @is_pressing or not game.is_running { return }
+  @is_pressing = true
+  @refusal = none
+  use_tool(at) catch reason { explain(reason) }
+}
+
+fn use_tool(at: Vector) {
+  match @tool {
+    :blow => game.start_blowing(at)
+    :pop => game.pop(at)
+    :rewet => game.rewet(at)
+  }
+}
+
+// This is called on every frame, so that a sponge that's held down goes on working.
+pub fn keep_pressing() {
+  if not game.is_running { release() }
+  if @is_pressing and @tool == :rewet and @aim is some(at) {
+    game.rewet(at) catch reason { explain(reason) }
+  }
+}
+
+pub fn release() {
+  if not @is_pressing { return }
+  @is_pressing = false
+  game.stop_blowing()
+}
+
+action explain(reason: Refusal) {
+  restart if running
+
+  @refusal = reason
+  await sleep(2.5s)
+  @refusal = none
+}
+
+// A button that's let go in another window is never reported.
+task release_on_blur {
+  loop {
+    await Window.wait_for(["blur"])
+    release()
+  }
+}

@@ -1,0 +1,116 @@
+import test_tabs { css, role, wait }
+import ./playing {
+  click_at, color_of, open_fair, pixel_of, point_to, ride_after, soap_percent, start_ride,
+}
+import ./ride/ride { Ride }
+
+with test_tabs
+
+const open_water = Vector { x: 300.0 }
+
+test "a click on a child who's outside encloses them, and starts their turn" {
+  set_time_limit(120s)
+  tab = start_ride(:evening)
+  wait(11s)
+  expect tab.texts(css(".mood"))[3] == "Outside"
+  click_at(tab, ride_after(:evening, 11).children[3].at)
+
+  // A tap costs 800 of the bucket's 6,000 drops.
+  expect soap_percent(tab) == 86
+  wait(2.5s)
+  expect tab.texts(css(".mood"))[3] == "Cozy" and tab.texts(css(".seconds"))[3] == "33 s"
+}
+
+test "holding goes on using soap, and letting go stops it" {
+  set_time_limit(120s)
+  held = start_ride(:morning)
+  point_to(held, open_water)
+  held.pointer_down()
+  wait(2s)
+  expect soap_percent(held) < 82
+  held.close()
+
+  // Two seconds bring back 8% of the bucket.
+  tapped = start_ride(:morning)
+  click_at(tapped, open_water)
+  wait(2s)
+  expect soap_percent(tapped) == 94
+}
+
+test "a touch that's canceled, or a change of tool, stops the blowing" {
+  set_time_limit(120s)
+  tab = start_ride(:morning)
+  pixel = pixel_of(tab, open_water)
+  tab.finger_down(css("#pool"), pixel.x, pixel.y)
+  if each(true, false) { tab.cancel_touch() } else { tab.press_in("Pop", "enter") }
+  wait(2s)
+  expect soap_percent(tab) == 94
+}
+
+// The middle of a wall between a child's cell and the outside, and which child that is.
+fn outer_wall_of_a_child(ride: Ride) -> (Vector, Int) {
+  for index, child in ride.children {
+    :cell(cell) = child.space else continue
+    end = ride.foam.walls_of(cell).first_where(end => ride.foam.net.right_of(end) == :outside)
+      else continue
+    return (ride.foam.shape.film(end).point_at(0.5), index)
+  }
+
+  panic("no child is at the edge of the raft")
+}
+
+test "popping a child's outer wall puts them outside, and takes no soap" {
+  set_time_limit(120s)
+  tab = start_ride(:evening)
+  tab.click("Pop")
+  wait(7s)
+  (wall, index) = outer_wall_of_a_child(ride_after(:evening, 7))
+  expect not tab.texts(css(".mood")).has("Outside")
+  click_at(tab, wall)
+  moods = tab.texts(css(".mood"))
+  expect moods[index] == "Outside" and moods.count(mood => mood == "Outside") == 1
+  expect soap_percent(tab) == 100
+}
+
+fn driest_film(ride: Ride) -> Vector {
+  film = ride.foam.shape.films.values()
+      .filter(film => film.length() > 40.0)
+      .min_by(film => film.wetness)
+    else panic("the raft has long walls")
+  expect 0.25 < film.wetness < 0.5
+  film.point_at(0.5)
+}
+
+test "a drying wall is gold, and a dab of the sponge makes it pale again" {
+  set_time_limit(120s)
+  tab = start_ride(:morning)
+  tab.click("Rewet")
+  wait(6s)
+  gold = color_of(tab, driest_film(ride_after(:morning, 6)))
+  expect gold.r > 230 and gold.b < 150
+  click_at(tab, driest_film(ride_after(:morning, 6)))
+  tab.hover("Rewet")
+  wait(250ms)
+  expect soap_percent(tab) < 100
+  expect color_of(tab, driest_film(ride_after(:morning, 6))).b > 200
+}
+
+test "a press that can't work says why, for a moment" {
+  set_time_limit(120s)
+  tab = start_ride(:morning)
+  click_at(tab, Vector { x: 380.0, y: -380.0 })
+  expect tab.texts(role(:status)) == ["Bubbles only form in the pool."] and soap_percent(tab) == 100
+  tab.click("Pop")
+  click_at(tab, open_water)
+  expect tab.texts(role(:status)) == ["Aim at a wall to pop it."]
+  wait(3s)
+  expect not tab.has_text(css("body"), "Aim at a wall")
+}
+
+test "the eighth bubble in a row is refused for want of soap" {
+  set_time_limit(120s)
+  tab = start_ride(:morning)
+  for step in 0..8 { click_at(tab, Vector.polar(F64(step) * 0.7, 300.0)) }
+  expect tab.texts(role(:status)) == ["Not enough soap. The bucket refills by itself."]
+  expect soap_percent(tab) == 6
+}
