@@ -80,7 +80,10 @@ pub fn advance(frame_seconds: F64) {
 fn tick() {
   if not @is_running { return }
   for event in @ride.tick(sponge: @dab?.at) { show(event) }
-  if @dab is some(dab) { @dab = if dab.ticks_left > 1 { Dab { ..dab, ticks_left: dab.ticks_left - 1 } } else { none } }
+  if @dab is some(dab) {
+    @dab = if dab.ticks_left > 1 { Dab { ..dab, ticks_left: dab.ticks_left - 1 } } else { none }
+  }
+
   if not has_emptied(@ride) { return }
   if @phase == :welcome { show_welcome() } else { @phase = :finished }
 }

@@ -47,5 +47,6 @@ pub fn color_of(tab: BrowserTab, place: Vector) -> TestColor {
 }
 
 pub fn soap_percent(tab: BrowserTab) -> Int {
-  (tab.attribute(css(".soap progress"), "value") else "").to_int() else panic("the soap has no level")
+  (tab.attribute(css(".soap progress"), "value") else "").to_int()
+    else panic("the soap has no level")
 }

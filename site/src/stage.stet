@@ -30,7 +30,10 @@ fn draw_pool(pen: Pen) {
   draw_seepage(pen, game.ride.foam, game.time)
   draw_side_counts(pen, game.ride.foam, game.ride.children, lettering())
   for spray in game.sprays { draw_spray(pen, spray, game.time) }
-  if hand.aim is some(aim) and game.is_running { draw_tool(pen, game.ride, hand.tool, aim, hand.is_pressing, game.time) }
+  if hand.aim is some(aim) and game.is_running {
+    draw_tool(pen, game.ride, hand.tool, aim, hand.is_pressing, game.time)
+  }
+
   draw_children(pen, game.ride, game.time, lettering())
 }
 
@@ -65,7 +68,9 @@ pub view Stage() {
       <canvas class="fairground" aria-hidden="true" on.mount={await keep_painted(element)}></canvas>
       <Pool/>
     </div>
-    <p class="advice" role="status">if hand.refusal is some(refusal) { {refusal.advice} }</p>
+    <p class="advice" role="status">
+      if hand.refusal is some(refusal) { {refusal.advice} }
+    </p>
   </div>
 }
 

@@ -21,7 +21,12 @@ pub view Toolbox() {
 }
 
 view ToolButton(tool: Tool, children: view()) {
-  <button class="plain" aria-label={tool.label} aria-pressed={hand.tool == tool} on.click={hand.choose(tool)}>
+  <button
+    class="plain"
+    aria-label={tool.label}
+    aria-pressed={hand.tool == tool}
+    on.click={hand.choose(tool)}
+  >
     children()
     {tool.label}
   </button>

@@ -27,13 +27,6 @@ table expression_for(mood: Mood) -> Expression {
   :soaked   => :wailing
 }
 
-table complaint(mood: Mood) -> Str? {
-  :cozy     => none
-  :squeezed => "Too tight!"
-  :lost     => "Too big!"
-  :soaked   => "I'm outside!"
-}
-
 pub table expression_after(stars: Stars) -> Expression {
   0    => :glum
   1    => :content
@@ -43,10 +36,9 @@ pub table expression_after(stars: Stars) -> Expression {
 // `lettering` enlarges the words on a small screen.
 pub fn draw_children(pen: Pen, ride: Ride, time: F64, lettering: F64) {
   draw_queue(pen, ride, time)
-  for child in ride.children {
-    if child.stage == :riding { draw_rider(pen, ride, child, time, lettering) }
-  }
-
+  riders = ride.at_stage(:riding)
+  for child in riders { draw_rider(pen, ride, child, time) }
+  for child in riders { draw_labels(pen, ride, child, lettering) }
   draw_finished(pen, ride, time)
 }
 
@@ -66,7 +58,7 @@ fn draw_queue(pen: Pen, ride: Ride, time: F64) {
   }
 }
 
-fn draw_rider(pen: Pen, ride: Ride, child: Child, time: F64, lettering: F64) {
+fn draw_rider(pen: Pen, ride: Ride, child: Child, time: F64) {
   leap = ride.seconds_since(child) / leap_seconds
   if leap < 1.0 {
     draw_figure(
@@ -84,9 +76,14 @@ fn draw_rider(pen: Pen, ride: Ride, child: Child, time: F64, lettering: F64) {
   if mood == :soaked { draw_ripples(pen, child.at, time) }
   draw_dial(pen, child, mood)
   draw_figure(pen, child.look, expression_for(mood), child.at, 1.12, time)
+}
+
+fn draw_labels(pen: Pen, ride: Ride, child: Child, lettering: F64) {
+  if ride.seconds_since(child) < leap_seconds { return }
   draw_name(pen, ride.foam, child, lettering)
+  mood = ride.mood_of(child)
   above = child.at - Vector { y: dial_radius + 11.0 * lettering }
-  if complaint(mood) is some(words) { draw_tag(pen, words, above, 12.0 * lettering) }
+  if mood != :cozy { draw_tag(pen, "{mood.label}!", above, 12.0 * lettering) }
 }
 
 fn draw_name(pen: Pen, foam: Foam, child: Child, lettering: F64) {

@@ -68,12 +68,21 @@ fn draw_pin(pen: Pen, ride: Ride, aim: Vector) {
 }
 
 fn draw_sponge(pen: Pen, aim: Vector, is_pressing: Bool, time: F64) {
-  disc(pen, aim, sponge_reach, if is_pressing { "rgb(120 225 255 / 0.3)" } else { "rgb(120 225 255 / 0.12)" })
+  disc(
+    pen,
+    aim,
+    sponge_reach,
+    if is_pressing { "rgb(120 225 255 / 0.3)" } else { "rgb(120 225 255 / 0.12)" },
+  )
   stroke(pen, 2.0, "rgb(160 235 255 / 0.9)")
   if not is_pressing { return }
   for index in 0..14 {
     age = (time * 1.8 + scatter(index)).floor_mod(1.0)
-    trace_arc(pen, aim + Vector.polar(F64(index) * 2.4, sponge_reach * age), 5.0 * (1.0 - age) + 1.0)
+    trace_arc(
+      pen,
+      aim + Vector.polar(F64(index) * 2.4, sponge_reach * age),
+      5.0 * (1.0 - age) + 1.0,
+    )
     stroke(pen, 1.2, "rgb(255 255 255 / 0.8)")
   }
 }

@@ -15,7 +15,7 @@ const names: List<Text> = [
 
 // A child backs away from a wall or another child that's nearer than this.
 const wall_room = 22.0
-const elbow_room = 40.0
+const elbow_room = 60.0
 
 // These are distances in one tick. A child can dodge faster than any wall can move.
 const stroll = 0.6

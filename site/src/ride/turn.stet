@@ -10,8 +10,8 @@ pub const full_comfort = 3000
 
 pub table Mood | label: Str  | comfort_a_tick: Int {
   cozy         | "Cozy"      | 5
-  squeezed     | "Squeezed"  | -3
-  lost         | "Too roomy" | -3
+  squeezed     | "Too tight" | -3
+  lost         | "Too big"   | -3
   soaked       | "Outside"   | -4
 }
 
