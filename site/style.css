@@ -34,6 +34,8 @@ body { margin: 0; background: var(--night) }
 .scene { position: relative; width: 100cqmin; height: 100cqmin }
 .scene canvas { position: absolute; max-width: none }
 #pool { inset: 0; width: 100%; height: 100%; cursor: crosshair; user-select: none }
+/* The pool's focus ring follows the boardwalk. */
+#pool:focus-visible { border-radius: 50%; outline: 2px solid #ffd16680; outline-offset: -3px }
 .phase-riding #pool { touch-action: none }
 
 /* The pool's canvas shows 800 by 800 of the fairground's 2,000 by 1,000. */
@@ -71,6 +73,10 @@ body { margin: 0; background: var(--night) }
   box-shadow: 0 0 2rem #000a;
   z-index: 1;
 }
+
+.fair button:not(.plain, .ghost) { border-color: transparent; color: var(--cream); background: #3a2f73; font-weight: 600 }
+.fair button.primary:not(.plain) { color: #2a1640; background: var(--gold) }
+.fair button:not(.plain):hover { filter: brightness(1.12) }
 
 .booth p, .booth h1, .booth h2, .booth ul, .booth dl { margin: 0 }
 .booth ul { padding: 0; list-style: none }
@@ -150,6 +156,7 @@ body { margin: 0; background: var(--night) }
 .tools button:hover { background: #362b6b }
 .tools button[aria-pressed="true"] { color: #2a1640; background: var(--gold) }
 .tools svg { width: 1.6rem; height: 1.6rem }
+.tools kbd { position: absolute; top: 0.3rem; right: 0.5rem; padding: 0; border: 0; background: none; box-shadow: none; color: inherit; opacity: 0.75 }
 .booth .hint { min-height: 2.6rem; margin-top: -0.3rem }
 .soap { --fill: linear-gradient(90deg, #8ff5dc, #9cc2ff, #f5a3e6); display: flex; font-weight: 700; align-items: center; gap: 0.7rem }
 .soap.low { --fill: var(--alarm) }
@@ -189,6 +196,34 @@ body { margin: 0; background: var(--night) }
   border-radius: 8px;
   background: var(--panel);
   font-size: 0.875rem;
+}
+
+.legend { display: grid; gap: 0.3rem; margin: 0; padding: 0; color: var(--quiet); font-size: 0.85rem }
+.legend li { display: grid; grid-template-columns: 1.7rem 1fr; align-items: center; gap: 0.5rem; margin: 0 }
+.legend b { justify-self: center }
+.shrinking { color: #ffb8d2 }
+.growing { color: var(--mint) }
+.swatch { width: 1.6rem; border-top: 3px solid var(--gold) }
+.swatch.thin { border-top: 3px dashed #ff5d6c }
+
+.dial {
+  width: 1.1rem;
+  height: 1.1rem;
+  border: 3px solid var(--cream);
+  border-left-color: #fff3;
+  border-radius: 50%;
+  rotate: 45deg;
+}
+
+dialog.help { width: min(46rem, 100vw - 1.5rem); max-width: none; color: var(--cream); background: #221a48; --column-width: 17rem }
+.help h2 { font: 700 1.7rem var(--font-heading) }
+.help footer { margin-top: 1rem }
+.remedies { display: block; margin: 0 }
+.remedies dt { color: var(--gold); font-weight: 700 }
+.remedies dd { margin: 0 0 0.7rem }
+
+@media (hover: none) {
+  .tools kbd, .help .keyboard { display: none }
 }
 
 /* In a tall window, the booth goes under the pool. */

@@ -1,12 +1,14 @@
 // A game in which the player keeps children comfortable inside a raft of giant bubbles.
+import ./booth/help { Help }
 import ./booth/results { Results }
 import ./booth/riding { Riding }
 import ./booth/welcome { Welcome }
 import ./game
+import ./keys
 import ./stage { Stage }
 
 view Page() {
-  <main class="fair dark phase-{game.phase.name}">
+  <main class="fair dark phase-{game.phase.name}" on.keydown={keys.hear_shortcut(event)}>
     <Stage/>
     <div class="booth">
       match game.phase {
@@ -15,5 +17,6 @@ view Page() {
         :finished => <Results/>
       }
     </div>
+    if game.is_paused { <Help/> }
   </main>
 }

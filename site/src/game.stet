@@ -7,9 +7,6 @@ import ./ride/plan { Plan }
 import ./ride/ride { Event, Refusal, Ride }
 import ./vector { Vector }
 
-// A hidden tab gets no frames, so a long gap between two counts as this many seconds.
-const longest_frame = 0.25
-
 // The last child takes this many seconds to float out of the pool.
 const closing_seconds = 2.0
 
@@ -26,7 +23,8 @@ pub var phase = Phase.welcome
 pub var ride = new_ride(:evening)
 
 pub var sprays = List<Spray>()
-pub live is_running = @phase != :finished
+pub var is_paused = false
+pub live is_running = @phase != :finished and not @is_paused
 
 data Dab { at: Vector, ticks_left: Int }
 
@@ -51,7 +49,11 @@ fn begin(phase: Phase, plan: Plan) {
   @phase = phase
   @ride = new_ride(plan)
   @dab = none
+  @is_paused = false
 }
+
+pub fn pause() { @is_paused = true }
+pub fn resume() { @is_paused = false }
 
 pub fn start_blowing(aim: Vector) { @ride.start_blowing(aim) }
 pub fn stop_blowing() { @ride.stop_blowing() }
@@ -64,8 +66,8 @@ pub fn rewet(aim: Vector) {
 
 fn spray(film: Film) { @sprays.push(Spray { film, born: @time }) }
 
-pub fn advance(frame_seconds: F64) {
-  seconds = min(frame_seconds, longest_frame)
+pub fn advance(seconds: F64) {
+  if @is_paused { return }
   @time += seconds
   @spare_time += seconds
 

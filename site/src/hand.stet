@@ -64,11 +64,3 @@ action explain(reason: Refusal) {
   await sleep(2.5s)
   @refusal = none
 }
-
-// A button that's let go in another window is never reported.
-task release_on_blur {
-  loop {
-    await Window.wait_for(["blur"])
-    release()
-  }
-}

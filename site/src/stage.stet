@@ -8,10 +8,14 @@ import ./draw/gauges { draw_seepage, draw_side_counts }
 import ./draw/effects { draw_spray, draw_tool }
 import ./game
 import ./hand
+import ./keys
 import ./vector { Vector }
 
 // The pool's canvas shows a square this wide.
 const pool_view = 800.0
+
+// A hidden tab gets no frames, so a long gap between two counts as this many seconds.
+const longest_frame = 0.25
 
 // Pixels for each unit of the picture. The pool is never larger than the window's shorter side.
 fn resolution() -> F64 {
@@ -51,8 +55,10 @@ fn animate(canvas: HTMLCanvasElement) {
     if fresh_pen(canvas, pool_view, pool_view, resolution()) is some(pen) { draw_pool(pen) }
 
     now = await Window.next_frame()
+    seconds = min((now - last_frame) / 1000.0, longest_frame)
+    keys.move_aim(seconds)
     hand.keep_pressing()
-    game.advance((now - last_frame) / 1000.0)
+    game.advance(seconds)
     last_frame = now
   }
 }
@@ -99,8 +105,13 @@ view Pool() {
 
   <canvas
     id="pool"
-    role="img"
+    role="application"
     aria-label="The pool"
+    tabindex="0"
+    autofocus={game.phase == :riding and not game.is_paused}
+    on.keydown={keys.key_down(event)}
+    on.keyup={keys.key_up(event)}
+    on.blur={keys.release_all()}
     on.mount={await animate(element)}
     on.pointerdown={press(event)}
     on.pointermove={follow(event)}

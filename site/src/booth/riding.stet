@@ -1,4 +1,5 @@
 // The booth during a ride: the score, and how each child in the pool is doing.
+import icons { Icon }
 import ../game
 import ../ride/child { Child }
 import ../ride/turn { Mood, full_comfort }
@@ -7,6 +8,9 @@ import ./toolbox { Toolbox }
 pub view Riding() {
   <header class="row">
     <h1>{game.ride.plan.title}</h1>
+    <button class="icon ghost end" aria-label="Pause" on.click={game.pause()}>
+      <Icon name={icons.pause}/>
+    </button>
   </header>
   <dl class="tally">
     <div><dt>"Waiting"</dt><dd>{game.ride.at_stage(:queuing).size}</dd></div>

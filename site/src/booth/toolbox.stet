@@ -20,14 +20,21 @@ pub view Toolbox() {
   </label>
 }
 
+// The focus goes back to the pool, so that Space uses the tool.
+fn pick(tool: Tool) {
+  hand.choose(tool)
+  Window.focus("pool")
+}
+
 view ToolButton(tool: Tool, children: view()) {
   <button
     class="plain"
     aria-label={tool.label}
     aria-pressed={hand.tool == tool}
-    on.click={hand.choose(tool)}
+    on.click={pick(tool)}
   >
     children()
     {tool.label}
+    <kbd aria-hidden="true">{Int(tool) + 1}</kbd>
   </button>
 }

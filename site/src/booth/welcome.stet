@@ -1,6 +1,7 @@
 // The booth before a ride: what the game is, and the rides to choose from.
 import ../game
 import ../ride/plan { Plan }
+import ./help { Legend }
 
 pub view Welcome() {
   <header class="marquee">
@@ -18,6 +19,8 @@ pub view Welcome() {
   <section class="tickets" aria-label="Rides">
     for plan in Plan.all { <Ticket plan={plan}/> }
   </section>
+  <Legend/>
+  <button on.click={game.pause()}>"How to play"</button>
 }
 
 view Ticket(plan: Plan) {

@@ -64,6 +64,10 @@ pub fn Ride.at_stage(self, stage: Stage) -> List<Child> {
 
 pub fn Ride.mood_of(self, child: Child) -> Mood { mood_of(@foam, @children, child) }
 
+pub fn Ride.least_comfortable(self) -> Child? {
+  @at_stage(:riding).min_by(child => child.turn.comfort)
+}
+
 // How long it is since a child jumped in, or since they left.
 pub fn Ride.seconds_since(self, child: Child) -> F64 { F64(@ticks - child.since) * tick_seconds }
 

@@ -1,0 +1,82 @@
+import test_tabs { css, role, wait }
+import ./playing { color_of, open_fair, point_to, soap_percent, start_ride }
+
+with test_tabs
+
+test "the number keys choose the tools" {
+  set_time_limit(120s)
+  tab = start_ride(:morning)
+  for (key, label) in [("2", "Pop"), ("3", "Rewet"), ("1", "Blow")] {
+    tab.press(key)
+    expect tab.attribute(css(".tools [aria-pressed=true]"), "aria-label") == label
+  }
+}
+
+test "a child can be rescued with the keyboard alone" {
+  set_time_limit(120s)
+  tab = open_fair()
+  tab.press_in("Lantern finale", "enter")
+  wait(11s)
+  expect tab.texts(css(".mood"))[3] == "Outside"
+  tab.press("n")
+  tab.press("space")
+  wait(2s)
+  expect tab.texts(css(".mood"))[3] == "Cozy"
+}
+
+test "the arrows move the aim while they're held, and stop when the pool loses the focus" {
+  set_time_limit(120s)
+  tab = start_ride(:morning)
+  tab.click("Rewet")
+  tab.key_down("right")
+  expect color_of(tab, Vector { x: 345.0 }).a == 0
+  wait(2s)
+
+  // The aim stops at the rim, and the sponge reaches over it.
+  expect color_of(tab, Vector { x: 345.0 }).a > 0
+  tab.key_up("right")
+  tab.key_down("left")
+  tab.focus("Pause")
+  wait(1s)
+  expect color_of(tab, Vector { x: 345.0 }).a > 0
+}
+
+test "no time passes during a pause, and the same key ends it" {
+  set_time_limit(120s)
+  tab = start_ride(:morning)
+  wait(3.5s)
+  tab.press("p")
+  expect tab.is_visible("Paused")
+  wait(5s)
+  tab.press("p")
+  expect not tab.is_visible("Paused") and tab.is_focused("The pool")
+  expect tab.texts(css(".seconds")) == ["23 s", "24 s"]
+  wait(1s)
+  expect tab.texts(css(".seconds")) == ["22 s", "23 s"]
+}
+
+test "a pause lets go of a bubble that's being blown" {
+  set_time_limit(120s)
+  tab = start_ride(:morning)
+  point_to(tab, Vector { x: 300.0 })
+  tab.key_down("space")
+  tab.press("p")
+  tab.click("Carry on")
+  wait(2s)
+  expect soap_percent(tab) == 94
+}
+
+test "a ride that's left in the middle leaves nothing behind" {
+  set_time_limit(120s)
+  tab = start_ride(:morning)
+  point_to(tab, Vector { x: 300.0 })
+  tab.press("space")
+  wait(2s)
+  tab.click("Pause")
+  tab.click("Leave this ride")
+  tab.click("How to play")
+  expect not tab.is_visible("Leave this ride")
+  tab.press("escape")
+  tab.click("Morning paddle")
+  expect tab.texts(css(".tally dd")) == ["6", "0", "0"] and soap_percent(tab) == 100
+}
