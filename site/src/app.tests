@@ -1,7 +1,11 @@
-import test_tabs { css, wait }
-import ./playing { open_fair, ride_after, start_ride }
+import test_tabs { becomes_true, css, wait }
+import ./playing { color_of, open_fair, ride_after, start_ride }
+
+import ./vector { Vector }
 
 with test_tabs
+
+const corner = Vector { x: -360.0, y: -360.0 }
 
 test "the welcome offers three rides, beside a raft in the pool" {
   set_time_limit(120s)
@@ -32,7 +36,7 @@ test "the booth counts the children, and only counts down for those who are encl
   expect comfort == "72"
 }
 
-test "a ride ends with each child's stars, and the next one starts afresh" {
+test "a ride ends with a portrait and each child's stars, and the next one starts afresh" {
   set_time_limit(180s)
   tab = start_ride(:morning)
   wait(75s)
@@ -41,6 +45,15 @@ test "a ride ends with each child's stars, and the next one starts afresh" {
   verdicts = ["left early", "★", "★★", "★★★"]
   expect tab.texts(css(".verdicts span"))
     == ride.children.map(child => Text(verdicts[child.turn.stars()]))
+
+  // The portrait covers the corners of the canvas, which the pool leaves bare.
+  expect tab.is_visible("The group portrait") and color_of(tab, corner).a == 255
+  tab.click("Save the portrait")
+  expect becomes_true(10s, () => tab.downloads().size == 1)
+  picture = tab.downloads()[0]
+  expect picture.name == "children-in-the-foam.png" and picture.body.be32(16) == 1600
   tab.click("Next: Afternoon rush")
   expect tab.texts(css(".tally dd")) == ["12", "0", "0"]
+  wait(250ms)
+  expect color_of(tab, corner).a == 0
 }

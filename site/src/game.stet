@@ -4,6 +4,7 @@ import ./draw/effects { Spray, spray_seconds }
 import ./foam/film { Film }
 import ./foam/motion { tick_seconds }
 import ./ride/plan { Plan }
+import ./ride/portrait { Portrait }
 import ./ride/ride { Event, Refusal, Ride }
 import ./vector { Vector }
 
@@ -21,6 +22,9 @@ pub type Phase = welcome | riding | finished
 
 pub var phase = Phase.welcome
 pub var ride = new_ride(:evening)
+
+// There's a portrait once a ride has finished.
+pub var portrait: Portrait? = none
 
 pub var sprays = List<Spray>()
 pub var is_paused = false
@@ -48,6 +52,7 @@ pub fn show_welcome() { begin(:welcome, :evening) }
 fn begin(phase: Phase, plan: Plan) {
   @phase = phase
   @ride = new_ride(plan)
+  @portrait = none
   @dab = none
   @is_paused = false
 }
@@ -80,6 +85,7 @@ pub fn advance(seconds: F64) {
 }
 
 fn tick() {
+  if edit @portrait is some(portrait) { portrait.tick() }
   if not @is_running { return }
   for event in @ride.tick(sponge: @dab?.at) { show(event) }
   if @dab is some(dab) {
@@ -87,7 +93,12 @@ fn tick() {
   }
 
   if not has_emptied(@ride) { return }
-  if @phase == :welcome { show_welcome() } else { @phase = :finished }
+  if @phase == :welcome { show_welcome() } else { finish() }
+}
+
+fn finish() {
+  @phase = :finished
+  @portrait = Portrait(@ride)
 }
 
 fn show(event: Event) {

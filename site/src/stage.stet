@@ -4,6 +4,7 @@ import ./draw/bubbles { draw_foam }
 import ./draw/fairground { draw_fairground, fairground_height, fairground_width }
 import ./draw/shapes { Pen, fresh_pen }
 import ./draw/children { draw_children }
+import ./draw/frame { draw_portrait }
 import ./draw/gauges { draw_seepage, draw_side_counts }
 import ./draw/effects { draw_spray, draw_tool }
 import ./game
@@ -29,16 +30,31 @@ fn lettering() -> F64 {
   (640.0 / F64(min(width, height))).clamp(1.0, 1.5)
 }
 
-fn draw_pool(pen: Pen) {
-  draw_foam(pen, game.ride.foam, game.time)
-  draw_seepage(pen, game.ride.foam, game.time)
+// The time for colors and gestures that are only decoration, which stand still for anyone who has
+// asked for less motion.
+fn decoration_time() -> F64 {
+  if Window.matches_media("(prefers-reduced-motion: reduce)") { 0.0 } else { game.time }
+}
+
+fn draw_scene(pen: Pen) {
+  time = decoration_time()
+  if game.portrait is some(portrait) {
+    draw_portrait(pen, portrait, time)
+  } else {
+    draw_pool(pen, time)
+  }
+}
+
+fn draw_pool(pen: Pen, time: F64) {
+  draw_foam(pen, game.ride.foam, time)
+  draw_seepage(pen, game.ride.foam, time)
   draw_side_counts(pen, game.ride.foam, game.ride.children, lettering())
   for spray in game.sprays { draw_spray(pen, spray, game.time) }
   if hand.aim is some(aim) and game.is_running {
-    draw_tool(pen, game.ride, hand.tool, aim, hand.is_pressing, game.time)
+    draw_tool(pen, game.ride, hand.tool, aim, hand.is_pressing, time)
   }
 
-  draw_children(pen, game.ride, game.time, lettering())
+  draw_children(pen, game.ride, time, lettering())
 }
 
 fn keep_painted(canvas: HTMLCanvasElement) {
@@ -52,7 +68,7 @@ fn keep_painted(canvas: HTMLCanvasElement) {
 fn animate(canvas: HTMLCanvasElement) {
   var last_frame = await Window.next_frame()
   loop {
-    if fresh_pen(canvas, pool_view, pool_view, resolution()) is some(pen) { draw_pool(pen) }
+    if fresh_pen(canvas, pool_view, pool_view, resolution()) is some(pen) { draw_scene(pen) }
 
     now = await Window.next_frame()
     seconds = min((now - last_frame) / 1000.0, longest_frame)
@@ -105,9 +121,9 @@ view Pool() {
 
   <canvas
     id="pool"
-    role="application"
-    aria-label="The pool"
-    tabindex="0"
+    role={if game.phase == :riding { "application" } else { "img" }}
+    aria-label={if game.phase == :finished { "The group portrait" } else { "The pool" }}
+    tabindex={if game.phase == :riding { 0 } else { -1 }}
     autofocus={game.phase == :riding and not game.is_paused}
     on.keydown={keys.key_down(event)}
     on.keyup={keys.key_up(event)}

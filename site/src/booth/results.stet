@@ -1,5 +1,7 @@
 // The booth after a ride: what each child thought of it, and what to do next.
+import icons { Icon }
 import ../game
+import ../keepsake { save_portrait }
 import ../ride/child { Child }
 
 pub view Results() {
@@ -18,10 +20,27 @@ pub view Results() {
     }
     <button on.click={game.start(@plan)}>"Ride again"</button>
     <button on.click={game.show_welcome()}>"All rides"</button>
+    <SaveButton/>
   </div>
   <ul class="verdicts" aria-label="Each child's stars">
     for child in game.ride.children { <Verdict child={child}/> }
   </ul>
+}
+
+view SaveButton() {
+  var has_failed = false
+
+  fn save() {
+    portrait = game.portrait else return
+    @has_failed = not await save_portrait(portrait, game.time)
+  }
+
+  <button class="whole" on.click={await save()}>
+    <Icon name={icons.camera}/>"Save the portrait"
+  </button>
+  if @has_failed {
+    <p class="whole muted" role="alert">"This browser couldn't make the picture."</p>
+  }
 }
 
 view Verdict(child: Child) {

@@ -1,0 +1,17 @@
+// Saves the group portrait as a picture.
+import browser
+import ./draw/frame { draw_portrait }
+import ./draw/shapes { fresh_pen, night }
+import ./ride/portrait { Portrait }
+
+// Returns false if the browser couldn't make the picture.
+pub fn save_portrait(portrait: Portrait, time: F64) -> Bool {
+  canvas = document.create_element("canvas")
+  pen = fresh_pen(canvas, 800.0, 800.0, 2.0) else return false
+  pen.fill_style = night
+  pen.fill_rect(-400, -400, 800, 800)
+  draw_portrait(pen, portrait, time)
+  picture = await canvas.blob("image/png") else return false
+  Files.download(File([picture], "children-in-the-foam.png", type: "image/png"))
+  true
+}

@@ -1,0 +1,18 @@
+import ../foam/motion { pool_radius }
+
+test "each child has a cell of their own, of the same size, inside the frame" {
+  set_time_limit(120s)
+  var ride = Ride(each(Plan.all), 1)
+
+  // The portrait's raft depends on how long the ride took.
+  for _ in 0..each(0..6) { ride.tick() }
+  var portrait = Portrait(ride)
+  for _ in 0..400 { portrait.tick() }
+  expect Set.of(portrait.sitters.map(sitter => sitter.cell)).size == ride.plan.children
+  for sitter in portrait.sitters {
+    cell = portrait.foam.cells[sitter.cell]
+    expect cell.area.is_near(230000.0 / F64(ride.plan.children), 400.0)
+    expect portrait.foam.space_at(cell.center) == :cell(sitter.cell)
+    expect portrait.foam.outline(sitter.cell).all(point => point.length() < pool_radius)
+  }
+}
