@@ -56,4 +56,26 @@ test "a ride ends with a portrait and each child's stars, and the next one start
   expect tab.texts(css(".tally dd")) == ["12", "0", "0"]
   wait(250ms)
   expect color_of(tab, corner).a == 0
+  tab.reload()
+  expect tab.texts(css(".best")) == ["★ {ride.stars()}/18"]
+}
+
+test "a worse ride doesn't replace a better one's record" {
+  set_time_limit(180s)
+  tab = open_fair()
+  tab.store(:local, "records", `{"stars": {"morning": 17, "evening": 41}}`)
+  expect tab.texts(css(".best")) == ["★ 17/18", "★ 41/60"]
+  tab.click("Morning paddle")
+  wait(70s)
+  expect tab.is_visible("Your best on this ride is 17.")
+  tab.click("All rides")
+  expect tab.texts(css(".best")) == ["★ 17/18", "★ 41/60"]
+}
+
+test "records that can't be read are ignored" {
+  set_time_limit(120s)
+  tab = open_fair()
+  tab.store(:local, "records", "[oops")
+  tab.reload()
+  expect tab.count(css(".ticket")) == 3 and tab.count(css(".best")) == 0
 }

@@ -3,6 +3,7 @@ import router
 import ./draw/effects { Spray, spray_seconds }
 import ./foam/film { Film }
 import ./foam/motion { tick_seconds }
+import ./records
 import ./ride/plan { Plan }
 import ./ride/portrait { Portrait }
 import ./ride/ride { Event, Refusal, Ride }
@@ -99,6 +100,7 @@ fn tick() {
 fn finish() {
   @phase = :finished
   @portrait = Portrait(@ride)
+  records.note(@ride.plan, @ride.stars())
 }
 
 fn show(event: Event) {

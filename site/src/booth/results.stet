@@ -2,6 +2,7 @@
 import icons { Icon }
 import ../game
 import ../keepsake { save_portrait }
+import ../records
 import ../ride/child { Child }
 
 pub view Results() {
@@ -11,6 +12,9 @@ pub view Results() {
     <p class="eyebrow">{@plan.title}</p>
     <h1 class="stars">"{game.ride.stars()} of {@plan.most_stars()} stars"</h1>
   </header>
+  if records.best_on(@plan) is some(best) {
+    <p class="best">"Your best on this ride is {best}."</p>
+  }
   <p class="muted">
     "A whole turn earns one star. It earns two if it was 70% cozy, and three at 90%."
   </p>

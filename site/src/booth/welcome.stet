@@ -1,5 +1,6 @@
 // The booth before a ride: what the game is, and the rides to choose from.
 import ../game
+import ../records
 import ../ride/plan { Plan }
 import ./help { Legend }
 
@@ -33,6 +34,11 @@ view Ticket(plan: Plan) {
       <strong>{plan.title}</strong>
       <small>"{plan.children} children, {plan.turn} s each"</small>
     </span>
-    <span class="stub">"Play"</span>
+    <span class="stub">
+      "Play"
+      if records.best_on(plan) is some(best) {
+        <small class="best">"★ {best}/{plan.most_stars()}"</small>
+      }
+    </span>
   </button>
 }
