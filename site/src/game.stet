@@ -7,6 +7,7 @@ import ./records
 import ./ride/plan { Plan }
 import ./ride/portrait { Portrait }
 import ./ride/ride { Event, Refusal, Ride }
+import ./sound
 import ./vector { Vector }
 
 // The last child takes this many seconds to float out of the pool.
@@ -61,11 +62,20 @@ fn begin(phase: Phase, plan: Plan) {
 pub fn pause() { @is_paused = true }
 pub fn resume() { @is_paused = false }
 
-pub fn start_blowing(aim: Vector) { @ride.start_blowing(aim) }
+pub fn start_blowing(aim: Vector) {
+  @ride.start_blowing(aim)
+  sound.blow()
+}
+
 pub fn stop_blowing() { @ride.stop_blowing() }
-pub fn pop(aim: Vector) { spray(@ride.pop(aim)) }
+
+pub fn pop(aim: Vector) {
+  spray(@ride.pop(aim))
+  sound.pop()
+}
 
 pub fn rewet(aim: Vector) {
+  if @dab is none { sound.rewet() }
   @dab = Dab { at: aim, ticks_left: dab_ticks }
   if @ride.soap.drops < least_drops { fail Refusal.no_soap }
 }
@@ -101,10 +111,19 @@ fn finish() {
   @phase = :finished
   @portrait = Portrait(@ride)
   records.note(@ride.plan, @ride.stars())
+  sound.fanfare()
 }
 
 fn show(event: Event) {
   if event is :burst(film) { spray(film) }
+
+  // The ride behind the welcome is silent.
+  if @phase != :riding { return }
+  match event {
+    :burst(_) => sound.pop()
+    :jumped(_) => sound.jump()
+    :left(child) => sound.farewell(child.turn.stars())
+  }
 }
 
 fn has_emptied(ride: Ride) -> Bool {

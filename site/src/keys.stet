@@ -4,18 +4,20 @@ import widgets/shortcuts { Command, Listener }
 import ./foam/motion { pool_radius }
 import ./game
 import ./hand { Tool }
+import ./sound
 import ./vector { Vector }
 
 // Held arrows move the aim this far in a second.
 const aim_speed = 240.0
 
-pub type Action = choose(Tool) | aim_at_child | pause
+pub type Action = choose(Tool) | aim_at_child | mute | pause
 
 pub const commands: List<Command<Action>> = [
   Command { id: :choose(:blow), label: "Blow", keys: "1" },
   Command { id: :choose(:pop), label: "Pop", keys: "2" },
   Command { id: :choose(:rewet), label: "Rewet", keys: "3" },
   Command { id: :aim_at_child, label: "Aim at the least comfortable child", keys: "n" },
+  Command { id: :mute, label: "Turn the sound off or on", keys: "m" },
   Command { id: :pause, label: "Pause", keys: "p" },
 ]
 
@@ -35,6 +37,7 @@ pub fn hear_shortcut(event: KeyEvent) {
   match @listener.press(event, commands) else return {
     :choose(tool) => hand.choose(tool)
     :aim_at_child => if game.ride.least_comfortable() is some(child) { hand.aim_at(child.at) }
+    :mute => if not event.repeat { sound.toggle() }
     :pause => if not event.repeat { game.pause() }
   }
 }

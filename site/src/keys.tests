@@ -80,3 +80,14 @@ test "a ride that's left in the middle leaves nothing behind" {
   tab.click("Morning paddle")
   expect tab.texts(css(".tally dd")) == ["6", "0", "0"] and soap_percent(tab) == 100
 }
+
+test "the sound can be muted by key or by button, and that's remembered" {
+  set_time_limit(120s)
+  tab = start_ride(:morning)
+  tab.press("m")
+  tab.reload()
+  tab.click("Morning paddle")
+  expect tab.attribute("Mute", "aria-pressed") == "true"
+  tab.click("Mute")
+  expect tab.attribute("Mute", "aria-pressed") == "false"
+}

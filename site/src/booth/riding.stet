@@ -3,12 +3,21 @@ import icons { Icon }
 import ../game
 import ../ride/child { Child }
 import ../ride/turn { Mood, full_comfort }
+import ../sound
 import ./toolbox { Toolbox }
 
 pub view Riding() {
   <header class="row">
     <h1>{game.ride.plan.title}</h1>
-    <button class="icon ghost end" aria-label="Pause" on.click={game.pause()}>
+    <button
+      class="icon ghost end"
+      aria-label="Mute"
+      aria-pressed={sound.is_muted}
+      on.click={sound.toggle()}
+    >
+      if sound.is_muted { <Icon name={icons.volume_x}/> } else { <Icon name={icons.volume_2}/> }
+    </button>
+    <button class="icon ghost" aria-label="Pause" on.click={game.pause()}>
       <Icon name={icons.pause}/>
     </button>
   </header>
