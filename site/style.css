@@ -80,6 +80,7 @@ body { margin: 0; background: var(--night) }
 .fair button.primary:not(.plain) { color: #2a1640; background: var(--gold) }
 .fair button:not(.plain):hover { filter: brightness(1.12) }
 
+.booth > * { flex: none }
 .booth p, .booth h1, .booth h2, .booth ul, .booth dl { margin: 0 }
 .booth ul { padding: 0; list-style: none }
 .booth > p { font-size: 0.95rem; line-height: 1.5 }
@@ -159,7 +160,7 @@ body { margin: 0; background: var(--night) }
 .tools button[aria-pressed="true"] { color: #2a1640; background: var(--gold) }
 .tools svg { width: 1.6rem; height: 1.6rem }
 .tools kbd { position: absolute; top: 0.3rem; right: 0.5rem; padding: 0; border: 0; background: none; box-shadow: none; color: inherit; opacity: 0.75 }
-.booth .hint { min-height: 2.6rem; margin-top: -0.3rem }
+.booth .hint { min-height: 2.6rem }
 .soap { --fill: linear-gradient(90deg, #8ff5dc, #9cc2ff, #f5a3e6); display: flex; font-weight: 700; align-items: center; gap: 0.7rem }
 .soap.low { --fill: var(--alarm) }
 .booth .soap progress { height: 0.9rem }
@@ -228,9 +229,11 @@ dialog.help { width: min(46rem, 100vw - 1.5rem); max-width: none; color: var(--c
   .tools kbd, .help .keyboard { display: none }
 }
 
-/* In a tall window, the booth goes under the pool. */
+/* In a tall window, the booth goes under the pool, and scrolls by itself. */
 @media (orientation: portrait) {
-  .fair { grid-template: min(100vw, 62dvh) auto / minmax(0, 1fr); min-height: 100dvh }
+  .fair { grid-template: min(100vw, 56dvh) minmax(0, 1fr) / minmax(0, 1fr); height: 100dvh }
   .booth { padding: 2.4rem 1rem 1rem; gap: 0.7rem }
   .marquee h1 { font-size: 1.9rem }
+  .tools button { padding: 0.4rem 0 0.3rem }
+  .tally div { display: flex; align-items: baseline; gap: 0.5rem }
 }

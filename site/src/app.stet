@@ -10,7 +10,8 @@ import ./stage { Stage }
 view Page() {
   <main class="fair dark phase-{game.phase.name}" on.keydown={keys.hear_shortcut(event)}>
     <Stage/>
-    <div class="booth">
+    // The key scrolls the booth back to its top for each phase.
+    <div class="booth" key={game.phase}>
       match game.phase {
         :welcome => <Welcome/>
         :riding => <Riding/>

@@ -79,3 +79,16 @@ test "records that can't be read are ignored" {
   tab.reload()
   expect tab.count(css(".ticket")) == 3 and tab.count(css(".best")) == 0
 }
+
+test "on a small phone, the pool, the tools and the soap are all in view" {
+  set_time_limit(120s)
+  tab = open_fair()
+  tab.resize(360, 640)
+  tab.click("Lantern finale")
+  wait(250ms)
+  expect not tab.overflows_horizontally(css("html"))
+  for part in ["#pool", ".tools", ".soap"] {
+    box = tab.bounding_box(css(part))
+    expect box.y >= 0.0 and box.y + box.height <= 640.0 and box.x + box.width <= 360.0
+  }
+}

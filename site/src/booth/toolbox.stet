@@ -13,11 +13,11 @@ pub view Toolbox() {
     <ToolButton tool={:pop}><Icon name={icons.pin}/></ToolButton>
     <ToolButton tool={:rewet}><Icon name={icons.droplets}/></ToolButton>
   </div>
-  <p class="hint muted">{hand.tool.hint}</p>
   <label class="soap" class.low={@drops < tap_price}>
     "Soap"
     <progress max="100" value={@drops * 100 / full_bucket}></progress>
   </label>
+  <p class="hint muted">{hand.tool.hint}</p>
 }
 
 // The focus goes back to the pool, so that Space uses the tool.
