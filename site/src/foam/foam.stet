@@ -28,7 +28,7 @@ pub type Foam {
   pub readonly shape: Shape,
   pub readonly air: Air,
 
-  // These are measured afresh after each change.
+  // These are measured afresh whenever the walls move or change, or air is blown in.
   pub readonly cells: Map<Int, Cell>,
 }
   // No wall borders a cell that has gone.
@@ -202,8 +202,6 @@ pub fn Foam.seep(edit self) {
     amount >= old @air.held[cell] or has_lower_neighbor(old @net, old @cells, cell)
   }
 
-  // The last two cells keep their air, since they can't vanish.
-  if @air.held.size <= 2 { return }
   for wall, film in @shape.films {
     invariant every cell: Int { @air.held.has(cell) == (old @air.held).has(cell) }
     invariant every cell, amount in @air.held {
@@ -214,9 +212,15 @@ pub fn Foam.seep(edit self) {
       amount >= old @air.held[cell] or has_lower_neighbor(@net, @cells, cell)
     }
 
+    if is_spared(@air, @net.left_of(wall)) or is_spared(@air, @net.right_of(wall)) { continue }
     openness = permeability * film.length() * (1.3 - 0.6 * film.wetness) * motion.tick_seconds
     @air.seep(left_side(@net, @cells, wall), left_side(@net, @cells, -wall), openness)
   }
+}
+
+// The last two cells can't vanish, so they stop leaking once they're small.
+fn is_spared(air: Air, space: Space) -> Bool {
+  air.held.size <= 2 and space is :cell(cell) and area_of(air.held[cell]) < least_air * 4.0
 }
 
 fn left_side(net: Net, cells: Map<Int, Cell>, end: End) -> Side {

@@ -1,4 +1,4 @@
-import ./soundness { expect_sound }
+import ./soundness { expect_sound, settle }
 
 // Cell 1 is the half where x is negative. Cell 3 is a bubble on a thread, out beyond cell 2.
 fn with_a_third_bubble() -> Foam {
@@ -66,4 +66,13 @@ test "a span divides a cell and its air" {
   expect foam.cells.values().map(cell => cell.sides) == [3, 3, 3] and foam.air.total() == total
   expect foam.space_at(Vector { x: -30.0, y: -50.0 }) == :cell(3)
   expect foam.space_at(Vector { x: -30.0, y: 50.0 }) == :cell(1)
+}
+
+// If they didn't, a player could fill the pool with two cells, and then neither pop nor blow.
+test "the last two cells go on leaking while they're large" {
+  var foam = Foam.double_bubble(290.0)
+  settle(edit foam, 2)
+  total = foam.air.total()
+  foam.seep()
+  expect foam.air.total() < total
 }

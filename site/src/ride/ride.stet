@@ -28,6 +28,7 @@ pub table Refusal | advice: Str {
   no_soap         | "Not enough soap. The bucket refills by itself."
   no_room         | "There's no room for a bubble there."
   pool_full       | "The pool is full. Pop an outer wall to make room."
+  last_two        | "The last two bubbles hold each other up, and can't be popped."
   no_wall         | "Aim at a wall to pop it."
 }
 
@@ -138,6 +139,7 @@ pub fn Ride.wall_near(self, aim: Vector) -> End? {
 pub fn Ride.pop(edit self, aim: Vector) -> Film {
   claim if fails { identical(self, old self) }
 
+  if @foam.cells.size <= 2 { fail Refusal.last_two }
   wall = @wall_near(aim) else fail Refusal.no_wall
   film = @foam.shape.film(wall)
   _ = @foam.pop(wall)

@@ -7,7 +7,7 @@ import ../foam/motion { ticks_a_second }
 import ../foam/soundness { count_crossings, expect_sound, is_inside }
 import ../vector { Vector }
 import ./child { Child, count_in, mood_of }
-import ./ride { Ride }
+import ./ride { Refusal, Ride }
 import ./wear
 
 pub fn run(edit ride: Ride, seconds: Int) {
@@ -104,4 +104,21 @@ test "a reckless player can't tangle the foam, or make a child walk through a wa
 
   run(edit ride, 1)
   expect count_crossings(ride.foam) == 0
+}
+
+test "a player who pops everything is stopped at two cells, and the vents build the raft again" {
+  set_time_limit(120s)
+  seed = each(0..4)
+  var ride = Ride(:morning, seed), rng = random.new(seed)
+  while ride.foam.cells.size > 2 {
+    film = rng.choice(ride.foam.shape.films.values()) else panic("a foam has walls")
+    _ = ride.pop(film.point_at(0.5)) catch :no_wall {}
+    expect_sound(ride.foam)
+  }
+
+  expect ride.pop(ride.foam.shape.films.value_at(0).point_at(0.5)) fails Refusal.last_two
+  run(edit ride, 30)
+  expect_sound(ride.foam)
+  expect_children_placed(ride)
+  expect ride.foam.cells.size > 2
 }
