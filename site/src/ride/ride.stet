@@ -47,6 +47,13 @@ pub type Ride {
   claim every child in @children { @foam.has(child.space) }
   // That's the space that they're standing in. A child who isn't riding is outside.
   claim every child in @children { child.space == space_of(@foam, child) }
+  // Nobody is sent away while they have some of their turn and some comfort left.
+  claim every child in @children { child.stage != :done or child.turn.is_over() }
+  // No tool adds to a turn or takes from it. Only the passing of time does.
+  claim every method except [tick] {
+    @children.size == old @children.size
+      and every index, child in old @children { @children[index].turn == child.turn }
+  }
 
 pub fn Ride.new(plan: Plan, seed: Int) -> Ride {
   var rng = random.new(seed)
