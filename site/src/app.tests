@@ -1,6 +1,5 @@
 import test_tabs { becomes_true, css, wait }
 import ./playing { color_of, open_fair, ride_after, start_ride }
-
 import ./vector { Vector }
 
 with test_tabs

@@ -1,7 +1,5 @@
 import test_tabs { css, role, wait }
-import ./playing {
-  click_at, color_of, open_fair, pixel_of, point_to, ride_after, soap_percent, start_ride,
-}
+import ./playing { click_at, color_of, pixel_of, point_to, ride_after, soap_percent, start_ride }
 import ./ride/ride { Ride }
 
 with test_tabs

@@ -1,4 +1,4 @@
-import test_tabs { css, role, wait }
+import test_tabs { css, wait }
 import ./playing { color_of, open_fair, point_to, soap_percent, start_ride }
 
 with test_tabs

@@ -1,12 +1,12 @@
 // The two canvases. The fairground is painted once, and the pool over it on every frame.
 import browser
 import ./draw/bubbles { draw_foam }
-import ./draw/fairground { draw_fairground, fairground_height, fairground_width }
-import ./draw/shapes { Pen, fresh_pen }
 import ./draw/children { draw_children }
+import ./draw/effects { draw_spray, draw_tool }
+import ./draw/fairground { draw_fairground, fairground_height, fairground_width }
 import ./draw/frame { draw_portrait }
 import ./draw/gauges { draw_seepage, draw_side_counts }
-import ./draw/effects { draw_spray, draw_tool }
+import ./draw/shapes { Pen, fresh_pen }
 import ./game
 import ./hand
 import ./keys

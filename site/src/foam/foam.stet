@@ -1,14 +1,14 @@
 // A raft of bubbles. Its net, its shape and its air change together, and only through this file.
 import math { pi }
 import ../vector { Vector, enclosed_area }
-import ./air { Air, area_of, Side, wisps_in }
+import ./air { Air, Side, area_of, wisps_in }
 import ./cell { Cell, measure_cells, pressure_in }
 import ./film { Film }
 import ./knots { End, Space }
 import ./motion
-import ./touch { find_touch }
 import ./net { Net }
 import ./shape { Circle, Shape, Spot }
+import ./touch { find_touch }
 
 // A new cell gets this much more air than its area, which is about what it takes to hold up its
 // walls.

@@ -1,7 +1,6 @@
 // Makes a whole raft, by dividing a double bubble again and again.
 import math { pi }
 import random { Rng }
-import ../vector { Vector }
 import ./foam { Foam }
 import ./shape { Spot }
 

@@ -1,4 +1,5 @@
 import random
+import ../vector { Vector }
 import ./air { area_of }
 import ./foam { growth_per_side }
 import ./shape { Circle }

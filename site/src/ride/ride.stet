@@ -1,19 +1,19 @@
 // One ride, from the first child's jump to the last one's leaving. It knows nothing about the page.
 import random { Rng }
+import ../foam/film { Film }
 import ../foam/foam { Foam }
 import ../foam/knots { End, Space }
 import ../foam/motion { pool_radius, tick_seconds, ticks_a_second }
 import ../foam/raft { new_raft }
-import ../foam/film { Film }
 import ../vector { Vector }
 import ./blowing { Puff }
+import ./child { Child, Stage, mood_of, new_queue, next_position }
+import ./gate { landing_place }
+import ./plan { Plan }
 import ./soap { Soap }
 import ./turn { Mood }
 import ./vents
 import ./wear
-import ./child { Child, Stage, mood_of, new_queue, next_position }
-import ./gate { landing_place }
-import ./plan { Plan }
 
 const first_cells = 24
 const first_area = 8000.0
