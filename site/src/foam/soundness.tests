@@ -15,6 +15,7 @@ pub fn expect_sound(foam: Foam) {
   expect foam.shape.films.size == 3 * (foam.cells.size - 1)
   for id, cell in foam.cells {
     expect enclosed_area(foam.outline(id)).is_near(cell.area, 0.01)
+    expect cell.sides == foam.walls_of(id).size
   }
 }
 

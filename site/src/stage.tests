@@ -1,0 +1,55 @@
+import math { pi, tau }
+import test_tabs { BrowserTab, TestColor, wait }
+import ./playing { color_of, ride_after, start_ride }
+
+with test_tabs
+
+fn is_cream(color: TestColor) -> Bool { color.r > 235 and color.g > 220 and color.b > 190 }
+fn is_red(color: TestColor) -> Bool { color.r > 220 and color.g < 130 and color.b < 150 }
+
+// The color of a child's ring, this share of the way round from the top.
+fn ring_color(tab: BrowserTab, center: Vector, share: F64) -> TestColor {
+  color_of(tab, center + Vector.polar(share * tau - pi / 2.0, 24.0))
+}
+
+test "a child's ring shows how much of their turn has gone by, and is red if they're unhappy" {
+  set_time_limit(120s)
+  tab = start_ride(:evening)
+  wait(12s)
+  children = ride_after(:evening, 12).children
+
+  // The first child has had 11 of their 35 seconds, and the fourth has had none.
+  expect is_cream(ring_color(tab, children[0].at, 0.2))
+  expect not is_cream(ring_color(tab, children[0].at, 0.8))
+  expect not is_red(ring_color(tab, children[0].at, 0.8))
+  expect is_red(ring_color(tab, children[3].at, 0.1))
+}
+
+test "each wall is drawn where it is, in the color of its wetness" {
+  set_time_limit(120s)
+  tab = start_ride(:evening)
+  wait(11s)
+  ride = ride_after(:evening, 11)
+  var seen = Set<Text>()
+  for _, film in ride.foam.shape.films {
+    middle = film.point_at(0.5)
+    is_covered = ride.children.any(child => child.at.distance_to(middle) < 42.0)
+    if film.length() < 40.0 or is_covered { continue }
+
+    // An arrowhead may be passing through the very middle.
+    color = color_of(tab, film.link_middle(1))
+    kind = if color.b > 170 { "pale" } else if color.g > 150 { "gold" } else { "red" }
+    expect kind
+      == if film.wetness < 0.25 { "red" } else if film.wetness < 0.5 { "gold" } else { "pale" }
+    seen.add(kind)
+  }
+
+  expect seen.size == 3
+}
+
+test "clicking and typing at random never breaks the page" {
+  set_time_limit(180s)
+  tab = start_ride(:evening)
+  wait(3s)
+  tab.run_random_steps(40)
+}
