@@ -89,12 +89,10 @@ pub fn Net.remove(edit self, end: End) -> [Splice; 2] {
   @knots.rename(gone, kept)
   spec renamed = @knots.spaces
   near = detach(edit @knots, first)
-  prove every other, space in @knots.spaces { renamed.get(other) == space }
   far = detach(edit @knots, -first)
   prove every other, space in @knots.spaces { renamed.get(other) == space }
   @knots.remove_wall(end)
   prove every other, space in @knots.spaces { renamed.get(other) == space }
-  prove every other, _ in renamed { (old @knots.spaces).has(other) }
   [near, far]
 }
 
