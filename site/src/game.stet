@@ -7,14 +7,12 @@ import ./records
 import ./ride/plan { Plan }
 import ./ride/portrait { Portrait }
 import ./ride/ride { Event, Refusal, Ride }
+import ./ride/wear { Dab }
 import ./sound
 import ./vector { Vector }
 
 // The last child takes this many seconds to float out of the pool.
 const closing_seconds = 2.0
-
-// A sponge goes on working for this many ticks after it's lifted, so that a tap does some good.
-const dab_ticks = 20
 
 // With fewer drops of soap than this, the sponge is as good as dry.
 const least_drops = 20
@@ -31,8 +29,6 @@ pub var portrait: Portrait? = none
 pub var sprays = List<Spray>()
 pub var is_paused = false
 pub live is_running = @phase != :finished and not @is_paused
-
-data Dab { at: Vector, ticks_left: Int }
 
 var dab: Dab? = none
 
@@ -76,7 +72,7 @@ pub fn pop(aim: Vector) {
 
 pub fn rewet(aim: Vector) {
   if @dab is none { sound.rewet() }
-  @dab = Dab { at: aim, ticks_left: dab_ticks }
+  @dab = Dab { at: aim }
   if @ride.soap.drops < least_drops { fail Refusal.no_soap }
 }
 
@@ -99,10 +95,7 @@ fn tick() {
   if edit @portrait is some(portrait) { portrait.tick() }
   if not @is_running { return }
   for event in @ride.tick(sponge: @dab?.at) { show(event) }
-  if @dab is some(dab) {
-    @dab = if dab.ticks_left > 1 { Dab { ..dab, ticks_left: dab.ticks_left - 1 } } else { none }
-  }
-
+  @dab = @dab?.after_tick()
   if not has_emptied(@ride) { return }
   if @phase == :welcome { show_welcome() } else { finish() }
 }

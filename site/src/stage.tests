@@ -19,8 +19,8 @@ test "a child's ring shows how much of their turn has gone by, and is red if the
   children = ride_after(:evening, 12).children
 
   // The first child has had 11 of their 35 seconds, and the fourth has had none.
-  expect is_cream(ring_color(tab, children[0].at, 0.2))
-  expect not is_cream(ring_color(tab, children[0].at, 0.8))
+  expect is_cream(ring_color(tab, children[0].at, 0.28))
+  expect not is_cream(ring_color(tab, children[0].at, 0.36))
   expect not is_red(ring_color(tab, children[0].at, 0.8))
   expect is_red(ring_color(tab, children[3].at, 0.1))
 }

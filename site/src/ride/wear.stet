@@ -21,6 +21,13 @@ pub const sponge_reach = 40.0
 const wetness_a_tick = 0.05
 const price_a_length = 4.0
 
+// A sponge goes on working for a moment after it's lifted, so that a tap does some good.
+pub data Dab { at: Vector, ticks_left: Int = 20 }
+
+pub fn Dab.after_tick(self) -> Dab? {
+  if @ticks_left > 1 { Dab { at: @at, ticks_left: @ticks_left - 1 } } else { none }
+}
+
 pub fn dry_films(edit foam: Foam, children: [Child], dryness: F64) {
   for wall in foam.shape.films.keys() {
     if foam.net.is_thread(wall) { continue }

@@ -39,6 +39,18 @@ test "the sponge rewets the films that it reaches, and pays only for what soaks 
   expect 400 <= 6000 - soap.drops <= 410
 }
 
+test "one dab lasts just long enough to rewet a dry film" {
+  var foam = Foam.double_bubble(100.0), soap = Soap(), dab: Dab? = Dab { at: Vector {} }
+  foam.set_wetness(1, 0.0)
+  for _ in 0..20 {
+    current = dab else panic("the dab ended too soon")
+    rewet_films(edit foam, edit soap, current.at)
+    dab = current.after_tick()
+  }
+
+  expect dab is none and foam.shape.films[1].wetness.is_near(1.0, 1e-9)
+}
+
 test "the sponge does nothing without soap" {
   var foam = Foam.double_bubble(100.0), soap = Soap()
   foam.set_wetness(1, 0.5)
