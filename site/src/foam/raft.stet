@@ -7,8 +7,22 @@ import ./shape { Spot }
 // Cells are divided unevenly, so that they don't all end up with six sides.
 const least_share = 0.36
 const settling_ticks = 45
+const most_tries = 20
 
+// While a raft settles, a sliver may vanish or a pocket be shut in. That spoils up to one try in
+// forty, and the raft is then made again.
 pub fn new_raft(edit rng: Rng, cells: Int, area_each: F64) -> Foam {
+  claim result.cells.size == cells
+
+  for _ in 0..most_tries {
+    foam = try_raft(edit rng, cells, area_each)
+    if foam.cells.size == cells { return foam }
+  }
+
+  panic("cells of this size don't last")
+}
+
+fn try_raft(edit rng: Rng, cells: Int, area_each: F64) -> Foam {
   var foam = Foam.double_bubble((F64(cells) * area_each / pi).sqrt())
   for _ in 2..cells {
     largest = foam.cells.keys().max_by(id => foam.cells[id].area) else panic("a foam has cells")

@@ -14,6 +14,15 @@ test "a new raft has the cells that were asked for" {
   expect area_of(foam.air.total()).is_near(192000.0, 300.0)
 }
 
+// The first try at each of these loses a sliver or gains a pocket as it settles.
+test "a raft that settles with a cell too few or too many is made again" {
+  (cells, seed) = each((6, 4863), (12, 2836), (12, 3302), (20, 4576), (20, 4573))
+  var rng = random.new(seed)
+  foam = new_raft(edit rng, cells, 126500.0 / F64(cells))
+  expect_sound(foam)
+  expect foam.cells.size == cells
+}
+
 test "cells with fewer than six sides shrink, and those with more grow" {
   seed = each(0..3)
   var rng = random.new(seed)

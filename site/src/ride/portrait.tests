@@ -1,18 +1,34 @@
 import ../foam/motion { pool_radius }
 
-test "each child has a cell of their own, of the same size, inside the frame" {
-  set_time_limit(120s)
-  var ride = Ride(each(Plan.all), 1)
-
-  // The portrait's raft depends on how long the ride took.
-  for _ in 0..each(0..6) { ride.tick() }
+fn expect_a_cell_each(ride: Ride) {
   var portrait = Portrait(ride)
   for _ in 0..400 { portrait.tick() }
   expect Set.of(portrait.sitters.map(sitter => sitter.cell)).size == ride.plan.children
+  expect portrait.foam.cells.size == ride.plan.children
   for sitter in portrait.sitters {
     cell = portrait.foam.cells[sitter.cell]
     expect cell.area.is_near(230000.0 / F64(ride.plan.children), 400.0)
     expect portrait.foam.space_at(cell.center) == :cell(sitter.cell)
     expect portrait.foam.outline(sitter.cell).all(point => point.length() < pool_radius)
   }
+}
+
+test "each child has a cell of their own, of the same size, inside the frame" {
+  set_time_limit(120s)
+  var ride = Ride(each(Plan.all), 1)
+
+  // The portrait's raft depends on how long the ride took.
+  for _ in 0..each(0..6) { ride.tick() }
+  expect_a_cell_each(ride)
+}
+
+// The first raft for this portrait settles with 19 cells for 20 children.
+test "Lantern finale on raft 213 ends with a portrait" {
+  set_time_limit(120s)
+  var ride = Ride(:evening, 213)
+  while not ride.is_over() { ride.tick() }
+
+  // The page waits two seconds for the last child to float away.
+  for _ in 0..120 { ride.tick() }
+  expect_a_cell_each(ride)
 }
