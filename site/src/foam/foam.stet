@@ -67,6 +67,9 @@ pub fn Foam.outline(self, cell: Int) -> List<Vector> { @shape.outline(@net, @cel
 // A thread doesn't part two spaces, so it can't be popped. The last two cells can't be either,
 // since they would leave a wall with no junction.
 pub fn Foam.can_pop(self, wall: End) -> Bool {
+  claim result
+    == (@net.has(wall) and @net.left_of(wall) != @net.right_of(wall) and @air.held.size >= 3)
+
   @net.has(wall) and not @net.is_thread(wall) and @air.held.size > 2
 }
 
@@ -87,6 +90,7 @@ pub fn Foam.pop(edit self, wall: End) -> Merge? {
   }
 
   claim if result is some(merge) { has_merged(old self, self, merge) }
+  claim if result is not none { has_popped(old self, self, wall) }
 
   if not @can_pop(wall) { return none }
   end = if outlasts(@air, @net.left_of(wall), @net.right_of(wall)) { wall } else { -wall }
@@ -121,6 +125,20 @@ pub spec fn has_merged(before: Foam, after: Foam, merge: Merge) -> Bool {
       before.net.knots.spaces.get(end) is some(was)
         and space == if was == :cell(merge.gone) { merge.kept } else { was }
     }
+}
+
+// The wall has gone, and the two spaces on either side of it have become one. No others have.
+pub spec fn has_popped(before: Foam, after: Foam, wall: End) -> Bool {
+  before.net.has(wall)
+    and not after.net.has(wall)
+    and before.net.left_of(wall) != before.net.right_of(wall)
+    and (has_taken_in(before, after, wall) or has_taken_in(before, after, -wall))
+}
+
+// The space on the left of `end` has taken in the cell on its right.
+spec fn has_taken_in(before: Foam, after: Foam, end: End) -> Bool {
+  before.net.right_of(end) is :cell(gone)
+    and has_merged(before, after, Merge { kept: before.net.left_of(end), gone })
 }
 
 // Makes a new cell, on a thread from the nearest wall. The circle has to be clear of every wall.

@@ -1,7 +1,7 @@
 // One ride, from the first child's jump to the last one's leaving. It knows nothing about the page.
 import random { Rng }
 import ../foam/film { Film }
-import ../foam/foam { Foam }
+import ../foam/foam { Foam, has_popped }
 import ../foam/knots { End, Space }
 import ../foam/motion { pool_radius, tick_seconds, ticks_a_second }
 import ../foam/raft { new_raft }
@@ -54,6 +54,12 @@ pub type Ride {
     @children.size == old @children.size
       and every index, child in old @children { @children[index].turn == child.turn }
   }
+  // Spaces only merge by the pin or by the passing of time.
+  claim every method except [tick, pop] {
+    every space: Space {
+      if (old @foam).has(space) { @foam.has(space) }
+    }
+  }
 
 pub fn Ride.new(plan: Plan, seed: Int) -> Ride {
   var rng = random.new(seed)
@@ -88,6 +94,10 @@ pub fn Ride.tick(edit self, sponge: Vector? = none) -> ignorable List<Event> {
     counts = before.space != :outside and not before.turn.is_over()
     @children[index].turn.enclosed == before.turn.enclosed + if counts { 1 } else { 0 }
   }
+
+  // At most one wall bursts in a tick. The only other pops are of cells that have all but vanished.
+  claim burst_a_wall.calls.size == 1
+  claim never uses Foam.pop except [burst_a_wall, Foam.move]
 
   var events = List<Event>()
   @ticks += 1
@@ -134,6 +144,10 @@ pub fn Ride.stop_blowing(edit self) {
 
 // The wall that a pin would pop.
 pub fn Ride.wall_near(self, aim: Vector) -> End? {
+  claim if result is some(wall) {
+    @foam.can_pop(wall) and @foam.shape.films[wall].distance_to(aim) <= pin_reach
+  }
+
   wall = @foam.shape.nearest_wall(aim)
   if @foam.shape.films[wall].distance_to(aim) <= pin_reach and @foam.can_pop(wall) {
     wall
@@ -145,6 +159,16 @@ pub fn Ride.wall_near(self, aim: Vector) -> End? {
 // Returns the film as it was just before it popped.
 pub fn Ride.pop(edit self, aim: Vector) -> Film {
   claim if fails { identical(self, old self) }
+  claim succeeds == (old @foam.cells.size > 2 and (old self).wall_near(aim) is not none)
+
+  // A press pops the one wall that's aimed at, which merges exactly two spaces. It takes no soap.
+  claim if succeeds {
+    (old self).wall_near(aim) is some(wall)
+      and has_popped(old @foam, @foam, wall)
+      and identical(result, (old @foam).shape.film(wall))
+  }
+
+  claim @soap == old @soap
 
   if @foam.cells.size <= 2 { fail Refusal.last_two }
   wall = @wall_near(aim) else fail Refusal.no_wall
@@ -207,6 +231,15 @@ fn move_children(edit children: List<Child>, foam: Foam) {
 }
 
 fn burst_a_wall(edit foam: Foam, children: [Child], puffs: [Puff], edit events: List<Event>) {
+  // A burst merges exactly two spaces and is reported once. Otherwise nothing changes.
+  claim if wear.find_bursting_wall(old foam, children, puffs.map(puff => puff.cell)) is some(wall)
+      and (old foam).can_pop(wall) {
+    has_popped(old foam, foam, wall)
+      and identical(events, old events + [Event.burst((old foam).shape.film(wall))])
+  } else {
+    identical(foam, old foam) and identical(events, old events)
+  }
+
   wall = wear.find_bursting_wall(foam, children, puffs.map(puff => puff.cell)) else return
   film = foam.shape.film(wall)
   if foam.pop(wall) is not none { events.push(:burst(film)) }

@@ -1,3 +1,4 @@
+import ../foam/soundness { expect_sound }
 import ./riding { expect_children_placed, riders, run }
 
 test "two children jump in at once, and the rest at the ride's own pace" {
@@ -111,4 +112,46 @@ test "a pop moves the children of the two spaces into one, and nobody else" {
 test "a pin that's far from every wall pops nothing" {
   var ride = Ride(:morning, 1)
   expect ride.pop(Vector { x: 325.0 }) fails Refusal.no_wall
+}
+
+fn ended_cells(before: Foam, after: Foam) -> List<Space> {
+  before.cells.keys().map(cell => Space.cell(cell)).filter(space => not after.has(space))
+}
+
+fn long_walls(foam: Foam) -> List<End> {
+  foam.shape.films.keys().filter(wall => foam.shape.films[wall].length() > 60.0)
+}
+
+test "a pin pops the wall that it's on, and ends just one of the two spaces beside that" {
+  start = Ride(:morning, 1)
+  for wall in long_walls(start.foam) {
+    var ride = copy start
+    expect ride.pop(start.foam.shape.films[wall].point_at(0.5)) == start.foam.shape.films[wall]
+    expect_sound(ride.foam)
+    [ended] = ended_cells(start.foam, ride.foam) else panic("one cell ends")
+    expect ended == start.foam.net.left_of(wall) or ended == start.foam.net.right_of(wall)
+  }
+}
+
+test "a pin reaches 26 from a wall, and no further" {
+  var ride = Ride(:morning, 1)
+  beads = ride.foam.shape.films.values().flat_map(film => film.beads.map(bead => bead.at))
+  edge = beads.max_by(at => at.x) else panic("a foam has walls")
+  expect ride.pop(edge + Vector { x: 26.5 }) fails Refusal.no_wall
+  expect ride.pop(edge + Vector { x: 25.5 }) succeeds
+}
+
+test "walls that dry out together burst one in each tick, and each ends one cell" {
+  var ride = Ride(:morning, 1)
+  walls = long_walls(ride.foam)
+  for wall in [walls[0], walls[walls.size / 2], walls[walls.size - 1]] {
+    ride.foam.set_wetness(wall, 0.0)
+  }
+
+  for expected in [1, 1, 1, 0] {
+    before = copy ride.foam
+    bursts = ride.tick().filter_map(event => if event is :burst(film) { film } else { none })
+    expect bursts.size == expected and bursts.all(film => film.wetness == 0.0)
+    expect ended_cells(before, ride.foam).size == expected
+  }
 }
