@@ -22,8 +22,12 @@ data Tally {
 }
 
 pub fn measure_cells(net: Net, shape: Shape, air: Air) -> Map<Int, Cell> {
+  claim every id, cell in result { net.knots.spaces.get(cell.end) == :cell(id) }
+
   var tallies = Map<Int, Tally>()
   for wall, film in shape.films {
+    invariant every id, tally in tallies { net.knots.spaces.get(tally.end) == :cell(id) }
+
     if net.is_thread(wall) { continue }
     swept = sweep(wall, film)
     if net.left_of(wall) is :cell(id) {
@@ -36,7 +40,12 @@ pub fn measure_cells(net: Net, shape: Shape, air: Air) -> Map<Int, Cell> {
   }
 
   var cells = Map<Int, Cell>()
-  for id, tally in tallies { cells[id] = tally.cell(area_of(air.held[id])) }
+  for id, tally in tallies {
+    invariant every other, cell in cells { net.knots.spaces.get(cell.end) == :cell(other) }
+
+    cells[id] = tally.cell(area_of(air.held[id]))
+  }
+
   cells
 }
 

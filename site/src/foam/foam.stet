@@ -33,6 +33,8 @@ pub type Foam {
 }
   // No wall borders a cell that has gone.
   claim every _, space in @net.knots.spaces { @air.has(space) }
+  // Each cell that has been measured is one that's there now.
+  claim every id, cell in @cells { @net.knots.spaces.get(cell.end) == :cell(id) }
 
 // A circle with a wall down its middle.
 pub fn Foam.double_bubble(radius: F64) -> Foam {
@@ -174,6 +176,9 @@ pub fn Foam.span(edit self, first: Spot, second: Spot) {
 
 // Lets the walls move for one tick, and then rearranges them where they have to be.
 pub fn Foam.move(edit self) {
+  // The only walls that this pops are those of a cell that has almost no air.
+  claim before Foam.pop(foam, wall) { is_vanishing(foam, wall) }
+
   motion.move_walls(edit @shape, @net, @cells)
   for wall in @shape.films.keys() {
     if motion.should_flip(@shape, @net, wall) {
@@ -192,6 +197,8 @@ pub fn Foam.move(edit self) {
 
 // A tiny cell goes by losing its longest wall, which leaves the least to straighten out.
 fn Foam.find_vanishing_wall(self) -> End? {
+  claim if result is some(wall) { is_vanishing(self, wall) }
+
   for cell, amount in @air.held {
     if area_of(amount) < least_air {
       return @walls_of(cell).max_by(end => @shape.films[end.abs()].length())
@@ -201,8 +208,16 @@ fn Foam.find_vanishing_wall(self) -> End? {
   none
 }
 
+spec fn is_vanishing(foam: Foam, wall: End) -> Bool {
+  foam.net.knots.spaces.get(wall) is some(:cell(cell))
+    and foam.air.held.get(cell) is some(amount)
+    and area_of(amount) < least_air
+}
+
 // The walls that part a cell from other spaces, each with the cell on its left.
 pub fn Foam.walls_of(self, cell: Int) -> List<End> {
+  claim every end in result { @net.knots.spaces.get(end) == :cell(cell) }
+
   @net.circuit(@cells[cell].end).filter(end => not @net.is_thread(end))
 }
 

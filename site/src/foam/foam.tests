@@ -1,3 +1,5 @@
+import random
+import ./raft { new_raft }
 import ./soundness { expect_sound, settle }
 
 // Cell 1 is the half where x is negative. Cell 3 is a bubble on a thread, out beyond cell 2.
@@ -75,4 +77,25 @@ test "the last two cells go on leaking while they're large" {
   total = foam.air.total()
   foam.seep()
   expect foam.air.total() < total
+}
+
+fn drain_to(edit foam: Foam, cell: Int, area: F64) {
+  inside = Side { space: :cell(cell), pressure: area_of(foam.air.held[cell]) - area }
+  foam.air.seep(inside, Side { space: :outside, pressure: 0.0 }, 1.0)
+}
+
+test "a cell with less than 350 of air goes by losing its longest wall, and no other cell does" {
+  var rng = random.new(1)
+  start = new_raft(edit rng, 12, 8000.0)
+  for id, cell in start.cells {
+    longest = start.walls_of(id).max_by(end => start.shape.film(end).length())
+      else panic("a cell has walls")
+    var lasting = copy start, vanishing = copy start
+    drain_to(edit lasting, id, 351.0)
+    drain_to(edit vanishing, id, 349.0)
+    lasting.move()
+    vanishing.move()
+    expect lasting.cells.size == 12 and vanishing.cells.size == 11
+    expect vanishing.space_at(cell.center) == start.net.right_of(longest)
+  }
 }

@@ -50,8 +50,13 @@ pub fn Net.onward(self, end: End) -> End { @next(@next(-end)) }
 
 // The walls round the space on the left of `start`, in order.
 pub fn Net.circuit(self, start: End) -> List<End> {
+  claim every end in result { @knots.spaces.get(end) == @knots.spaces.get(start) }
+
   var ends: List<End> = [start], at = @onward(start)
   while at != start {
+    invariant @knots.spaces.get(at) == @knots.spaces.get(start)
+    invariant every end in ends { @knots.spaces.get(end) == @knots.spaces.get(start) }
+
     ends.push(at)
     at = @onward(at)
   }

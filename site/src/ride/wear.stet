@@ -62,6 +62,19 @@ pub fn rewet_films(edit foam: Foam, edit soap: Soap, sponge: Vector) {
 // A wall that has dried out, or else the thinnest wall round a child who's being crushed.
 // `growing` has the cells that are being blown up, which will soon have room.
 pub fn find_bursting_wall(foam: Foam, children: [Child], growing: [Int]) -> End? {
+  // No other wall bursts, and a dry one isn't overlooked.
+  claim if result is some(wall) {
+    (foam.shape.films.get(wall) is some(film) and film.wetness <= 0.0)
+      or (foam.net.knots.spaces.get(wall) is some(:cell(cell))
+        and children.any(child => child.space == :cell(cell))
+        and room_in(foam, children, cell) < bursting_room
+        and not growing.has(cell))
+  }
+
+  claim every wall, film in foam.shape.films {
+    if film.wetness <= 0.0 and foam.can_pop(wall) { result is not none }
+  }
+
   for wall, film in foam.shape.films {
     if film.wetness <= 0.0 and foam.can_pop(wall) { return wall }
   }
