@@ -35,6 +35,10 @@ pub type Foam {
   claim every _, space in @net.knots.spaces { @air.has(space) }
   // Each cell that has been measured is one that's there now.
   claim every id, cell in @cells { @net.knots.spaces.get(cell.end) == :cell(id) }
+  // No change to the walls leaves the pressures out of date.
+  claim every method except [seep, set_wetness] {
+    identical(self, old self) or identical(@cells, measure_cells(@net, @shape, @air))
+  }
 
 // A circle with a wall down its middle.
 pub fn Foam.double_bubble(radius: F64) -> Foam {
@@ -178,6 +182,7 @@ pub fn Foam.span(edit self, first: Spot, second: Spot) {
 pub fn Foam.move(edit self) {
   // The only walls that this pops are those of a cell that has almost no air.
   claim before Foam.pop(foam, wall) { is_vanishing(foam, wall) }
+  claim never uses Air.inflate
 
   motion.move_walls(edit @shape, @net, @cells)
   for wall in @shape.films.keys() {
@@ -235,6 +240,17 @@ pub fn Foam.seep(edit self) {
     amount >= old @air.held[cell] or has_lower_neighbor(old @net, old @cells, cell)
   }
 
+  // Most cells have neighbors of both kinds, so this says it wall by wall. Air only passes between
+  // two spaces that share a wall, and by the pressures that were measured in them.
+  claim before Air.seep(_, left, right, _) {
+    are_neighbors(old @net, left.space, right.space)
+      and is_measured(old @cells, left)
+      and is_measured(old @cells, right)
+  }
+
+  claim identical(self, Foam { ..old self, air: @air })
+  claim never uses Air.inflate
+
   for wall, film in @shape.films {
     invariant every cell: Int { @air.held.has(cell) == (old @air.held).has(cell) }
     invariant every cell, amount in @air.held {
@@ -259,6 +275,17 @@ fn is_spared(air: Air, space: Space) -> Bool {
 fn left_side(net: Net, cells: Map<Int, Cell>, end: End) -> Side {
   space = net.left_of(end)
   Side { space, pressure: pressure_in(cells, space) }
+}
+
+spec fn are_neighbors(net: Net, one: Space, other: Space) -> Bool {
+  any end, space in net.knots.spaces { space == one and net.knots.spaces.get(-end) == other }
+}
+
+spec fn is_measured(cells: Map<Int, Cell>, side: Side) -> Bool {
+  match side.space {
+    :outside => side.pressure == 0.0
+    :cell(id) => cells.get(id) is some(cell) and identical(side.pressure, cell.pressure)
+  }
 }
 
 spec fn has_higher_neighbor(net: Net, cells: Map<Int, Cell>, cell: Int) -> Bool {

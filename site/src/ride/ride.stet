@@ -99,6 +99,9 @@ pub fn Ride.tick(edit self, sponge: Vector? = none) -> ignorable List<Event> {
   claim burst_a_wall.calls.size == 1
   claim never uses Foam.pop except [burst_a_wall, Foam.move]
 
+  // The air seeps once in every tick, and the walls then move once.
+  claim Foam.seep.calls.size == 1 and Foam.move.calls.size == 1
+
   var events = List<Event>()
   @ticks += 1
   pass_time(edit @children, @foam)
