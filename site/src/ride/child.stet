@@ -36,6 +36,11 @@ pub data Child {
 
 pub fn new_queue(edit rng: Rng, plan: Plan) -> List<Child> {
   claim every child in result { child.stage == :queuing and child.space == :outside }
+  claim every child in result {
+    child.turn.length == plan.turn * ticks_a_second
+      and child.turn.enclosed == 0
+      and not child.turn.is_over()
+  }
 
   first_look = rng.below(1000)
   var children = List<Child>()

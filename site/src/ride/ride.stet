@@ -11,7 +11,7 @@ import ./child { Child, Stage, mood_of, new_queue, next_position }
 import ./gate { landing_place }
 import ./plan { Plan }
 import ./soap { Soap }
-import ./turn { Mood }
+import ./turn { Mood, Turn }
 import ./vents
 import ./wear
 
@@ -49,6 +49,11 @@ pub type Ride {
   claim every child in @children { child.space == space_of(@foam, child) }
   // Nobody is sent away while they have some of their turn and some comfort left.
   claim every child in @children { child.stage != :done or child.turn.is_over() }
+  // Nor is anyone kept on once either has run out.
+  claim every child in @children { child.stage == :done or not child.turn.is_over() }
+  // Every turn is as long as the ticket says, and none of it is used up in the queue.
+  claim every child in @children { child.turn.length == @plan.turn * ticks_a_second }
+  claim every child in @children { child.stage != :queuing or child.turn.enclosed == 0 }
   // No tool adds to a turn or takes from it. Only the passing of time does.
   claim every method except [tick] {
     @children.size == old @children.size
@@ -93,6 +98,12 @@ pub fn Ride.tick(edit self, sponge: Vector? = none) -> ignorable List<Event> {
   claim every index, before in old @children {
     counts = before.space != :outside and not before.turn.is_over()
     @children[index].turn.enclosed == before.turn.enclosed + if counts { 1 } else { 0 }
+  }
+
+  // The rest of a turn goes by the child's own mood, and nobody changes places with anyone else.
+  claim every index, before in old @children {
+    has_spent_tick(before, @children[index].turn, (old self).mood_of(before))
+      and @children[index].name == before.name
   }
 
   // At most one wall bursts in a tick. The only other pops are of cells that have all but vanished.
@@ -179,6 +190,16 @@ pub fn Ride.pop(edit self, aim: Vector) -> Film {
   _ = @foam.pop(wall)
   locate(edit @children, @foam)
   film
+}
+
+spec fn has_spent_tick(before: Child, turn: Turn, mood: Mood) -> Bool {
+  if before.stage == :riding {
+    turn.cozy == before.turn.cozy + (if mood == :cozy { 1 } else { 0 })
+      and turn.outside == before.turn.outside + (if before.space == :outside { 1 } else { 0 })
+      and (turn.comfort < before.turn.comfort) == (mood != :cozy)
+  } else {
+    turn == before.turn
+  }
 }
 
 fn pass_time(edit children: List<Child>, foam: Foam) {

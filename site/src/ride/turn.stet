@@ -40,7 +40,7 @@ pub type Turn {
 
 pub fn Turn.new(length: Int) -> Turn {
   require length > 0
-  claim result.length == length and result.enclosed == 0
+  claim result.length == length and result.enclosed == 0 and result.comfort == full_comfort
 
   Turn { length }
 }
@@ -59,6 +59,10 @@ pub fn Turn.pass_tick(edit self, mood: Mood) {
   claim @enclosed == old @enclosed + if mood == :soaked { 0 } else { 1 }
   claim @length == old @length
 
+  // These are what the stars go by.
+  claim @outside == old @outside + if mood == :soaked { 1 } else { 0 }
+  claim @cozy == old @cozy + if mood == :cozy { 1 } else { 0 }
+
   // A cozy child never loses comfort, and nobody can be left outside for ever.
   claim if mood == :cozy { @comfort >= old @comfort } else { @comfort < old @comfort }
 
@@ -70,6 +74,8 @@ pub fn Turn.pass_tick(edit self, mood: Mood) {
 // A whole turn earns a star, and more if it was cozy for seven or nine tenths of the time.
 pub fn Turn.stars(self) -> Stars {
   claim (result > 0) == (@enclosed == @length)
+  claim (result >= 2) == (@enclosed == @length and 100 * @cozy >= 70 * (@enclosed + @outside))
+  claim (result == 3) == (@enclosed == @length and 100 * @cozy >= 90 * (@enclosed + @outside))
 
   if not @is_complete() { return 0 }
   spent = @enclosed + @outside
