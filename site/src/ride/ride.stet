@@ -113,6 +113,10 @@ pub fn Ride.tick(edit self, sponge: Vector? = none) -> ignorable List<Event> {
   // The air seeps once in every tick, and the walls then move once.
   claim Foam.seep.calls.size == 1 and Foam.move.calls.size == 1
 
+  // The films dry once in every tick, at this ride's own rate.
+  claim wear.dry_films.calls.size == 1
+  claim before wear.dry_films(_, _, dryness) { dryness == old @plan.dryness }
+
   var events = List<Event>()
   @ticks += 1
   pass_time(edit @children, @foam)

@@ -22,6 +22,18 @@ test "a child's turn stands still outside, and runs in a cell" {
   expect riders(ride).map(child => child.turn.enclosed) == [720, 660, 420, 0]
 }
 
+test "films thin a fifth slower in the morning, and a fifth faster in the evening" {
+  (plan, times) = each((Plan.morning, 0.8), (Plan.afternoon, 1.0), (Plan.evening, 1.2))
+  start = Ride(plan, 1)
+  var ride = copy start, usual = copy start.foam
+  ride.tick()
+  wear.dry_films(edit usual, [], 1.0)
+  for wall, film in start.foam.shape.films {
+    dried = film.wetness - ride.foam.shape.films[wall].wetness
+    expect (dried / (film.wetness - usual.shape.films[wall].wetness)).is_near(times, 1e-6)
+  }
+}
+
 test "a ride that's left alone still comes to an end" {
   set_time_limit(120s)
   var ride = Ride(:morning, 1)

@@ -18,6 +18,14 @@ fn child_in(foam: Foam, cell: Int) -> Child {
   }
 }
 
+test "an ordinary film lasts about four minutes, and a long one or one in drier air lasts less" {
+  // Wall 1's luck makes it 1.0944 times as frail as the usual film of its length.
+  (length, dryness, seconds) = each((60.0, 1.0, 219.3), (60.0, 2.0, 109.6), (135.0, 1.0, 146.2))
+  var foam = Foam.double_bubble(length / 2.0)
+  for _ in 0..60 { dry_films(edit foam, [], dryness) }
+  expect (1.0 / (1.0 - foam.shape.films[1].wetness)).is_near(seconds, 0.1)
+}
+
 test "a child's own walls thin about five times as fast, and no others do" {
   var alone = raft(), rubbed = raft()
   dry_films(edit alone, [], 1.0)
