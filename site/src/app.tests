@@ -35,12 +35,32 @@ test "the booth counts the children, and only counts down for those who are encl
   expect comfort == "72"
 }
 
+// On raft 1, these turns end after 26, 27, 36, 32.5, 54 and 61 seconds.
+const morning_stars = [1, 1, 1, 0, 3, 1]
+
+test "the booth counts those who have finished and their stars, and takes them off its list" {
+  set_time_limit(180s)
+  names = ride_after(:morning, 0).children.map(child => child.name)
+  tab = start_ride(:morning)
+
+  // A child who left early has finished too.
+  wait(34s)
+  expect tab.texts(css(".tally dt")) == ["Waiting", "Finished", "Stars"]
+  expect tab.texts(css(".tally dd")) == ["1", "3", "2"]
+  expect tab.texts(css(".name")) == [names[2], names[4]]
+  wait(21s)
+  expect tab.texts(css(".tally dd")) == ["0", "5", "6"]
+  expect tab.texts(css(".name")) == [names[5]]
+}
+
 test "a ride ends with a portrait and each child's stars, and the next one starts afresh" {
   set_time_limit(180s)
   tab = start_ride(:morning)
   wait(75s)
   ride = ride_after(:morning, 75)
-  expect tab.texts(css("h1")) == ["{ride.stars()} of 18 stars"]
+  expect ride.children.map(child => Int(child.turn.stars())) == morning_stars
+  expect tab.texts(css("h1")) == ["7 of 18 stars"]
+  expect tab.texts(css(".verdicts strong")) == ride.children.map(child => child.name)
   verdicts = ["left early", "★", "★★", "★★★"]
   expect tab.texts(css(".verdicts span"))
     == ride.children.map(child => Text(verdicts[child.turn.stars()]))
@@ -56,7 +76,7 @@ test "a ride ends with a portrait and each child's stars, and the next one start
   wait(250ms)
   expect color_of(tab, corner).a == 0
   tab.reload()
-  expect tab.texts(css(".best")) == ["★ {ride.stars()}/18"]
+  expect tab.texts(css(".best")) == ["★ 7/18"]
 }
 
 test "a worse ride doesn't replace a better one's record" {
@@ -69,6 +89,17 @@ test "a worse ride doesn't replace a better one's record" {
   expect tab.is_visible("Your best on this ride is 17.")
   tab.click("All rides")
   expect tab.texts(css(".best")) == ["★ 17/18", "★ 41/60"]
+}
+
+test "a better ride replaces the record for that ride alone" {
+  set_time_limit(180s)
+  tab = open_fair()
+  tab.store(:local, "records", `{"stars": {"morning": 6, "evening": 2}}`)
+  tab.click("Morning paddle")
+  wait(65s)
+  expect tab.is_visible("Your best on this ride is 7.")
+  tab.click("All rides")
+  expect tab.texts(css(".best")) == ["★ 7/18", "★ 2/60"]
 }
 
 test "records that can't be read are ignored" {
