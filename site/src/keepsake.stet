@@ -6,6 +6,8 @@ import ./ride/portrait { Portrait }
 
 // Returns false if the browser couldn't make the picture.
 pub fn save_portrait(portrait: Portrait, time: F64) -> Bool {
+  claim before Files.download(_) { draw_portrait(portrait: portrait) returned _ }
+
   canvas = document.create_element("canvas")
   pen = fresh_pen(canvas, 800.0, 800.0, 2.0) else return false
   pen.fill_style = night

@@ -46,6 +46,19 @@ pub fn color_of(tab: BrowserTab, place: Vector) -> TestColor {
   tab.color_at(css("#pool"), pixel.x, pixel.y)
 }
 
+pub fn is_cream(color: TestColor) -> Bool { color.r > 235 and color.g > 220 and color.b > 190 }
+
+// The portrait's shimmer adds up to 62 to each of red, green and blue.
+pub fn is_gold(color: TestColor) -> Bool { color.r > 245 and color.g > 200 and 90 < color.b < 170 }
+
+// How many stars of this radius are in a row round `center`. They lie half a step over when there
+// are two.
+pub fn stars_at(tab: BrowserTab, center: Vector, radius: F64) -> Int {
+  [-1.0, -0.5, 0.0, 0.5, 1.0].count(step => {
+    is_gold(color_of(tab, center + Vector { x: step * 1.9 * radius }))
+  })
+}
+
 pub fn soap_percent(tab: BrowserTab) -> Int {
   (tab.attribute(css(".soap progress"), "value") else "").to_int()
     else panic("the soap has no level")

@@ -1,10 +1,9 @@
 import math { pi, tau }
 import test_tabs { BrowserTab, TestColor, wait }
-import ./playing { color_of, ride_after, start_ride }
+import ./playing { color_of, is_cream, ride_after, start_ride }
 
 with test_tabs
 
-fn is_cream(color: TestColor) -> Bool { color.r > 235 and color.g > 220 and color.b > 190 }
 fn is_red(color: TestColor) -> Bool { color.r > 220 and color.g < 130 and color.b < 150 }
 
 // The color of a child's ring, this share of the way round from the top.

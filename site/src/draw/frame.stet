@@ -17,6 +17,9 @@ const half_frame = 384.0
 const room_for_raft = 310.0
 
 pub fn draw_portrait(pen: Pen, portrait: Portrait, time: F64) {
+  claim every sitter in portrait.sitters { draw_sitter(sitter: sitter) called }
+  claim draw_captions.calls.size == 1
+
   pen.save()
   trace_frame(pen, half_frame)
   pen.clip()
@@ -56,6 +59,13 @@ fn draw_backcloth(pen: Pen, time: F64) {
 }
 
 fn draw_sitter(pen: Pen, portrait: Portrait, sitter: Sitter, time: F64) {
+  // Each child is drawn with their own face, stars and name.
+  spec earned = sitter.child.turn.stars()
+  claim draw_figure(look: sitter.child.look, expression: expression_after(earned)) called
+  claim draw_stars(stars: earned) called
+  claim write(text: sitter.child.name) called
+  claim draw_figure.calls.size == 1 and draw_stars.calls.size == 1
+
   cell = portrait.foam.cells[sitter.cell]
   size = cell.area.sqrt() / 62.0
   stars = sitter.child.turn.stars()
@@ -94,6 +104,9 @@ fn draw_shimmer(pen: Pen, portrait: Portrait, time: F64) {
 }
 
 fn draw_captions(pen: Pen, portrait: Portrait) {
+  spec most = 3 * portrait.plan.children
+  claim write(text: "{portrait.plan.title}  ·  {portrait.stars} of {most} stars") called
+
   pen.font = "700 40px 'Cooper Black', Georgia, 'Liberation Serif', serif"
   pen.text_align = :center
   pen.text_baseline = :middle

@@ -21,11 +21,19 @@ pub type Portrait {
   pub readonly sitters: List<Sitter>,
   pub readonly foam: Foam,
 }
+  // Its total is the stars of the children who are in it.
+  claim @stars == @sitters.sum(sitter => sitter.child.turn.stars())
+  // No two of them share a cell.
+  claim every later in 0..@sitters.size {
+    every earlier in 0..later { @sitters[earlier].cell != @sitters[later].cell }
+  }
+  claim every method { @plan == old @plan and identical(@sitters, old @sitters) }
 
 pub fn Portrait.new(ride: Ride) -> Portrait {
   // Everyone is in it, even those who left early.
   claim result.sitters.size == ride.children.size
   claim every index, sitter in result.sitters { identical(sitter.child, ride.children[index]) }
+  claim result.plan == ride.plan and result.stars == ride.stars()
 
   var rng = random.new(ride.ticks)
   foam = new_raft(edit rng, ride.children.size, first_share * raft_area / F64(ride.children.size))

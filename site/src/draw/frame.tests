@@ -1,0 +1,37 @@
+import test_tabs { wait }
+import ../playing { color_of, is_gold, open_fair, ride_after, stars_at }
+import ./figure { has_shirt_of, mouth_at }
+
+with test_tabs
+
+const shrink = room_for_raft / pool_radius
+
+test "the portrait shows each child in a cell, with their own clothes, face and stars" {
+  set_time_limit(180s)
+  tab = open_fair()
+  tab.set_reduced_motion(true)
+  tab.click("Morning paddle")
+  wait(70s)
+
+  // The last child leaves after 61 seconds, and the portrait is taken two seconds later.
+  var portrait = Portrait(ride_after(:morning, 63))
+  for _ in 0..7 * 60 { portrait.tick() }
+  var stars = List<Int>(), mouths = List<Text>()
+  for sitter in portrait.sitters {
+    cell = portrait.foam.cells[sitter.cell]
+    center = cell.center * shrink + Vector { y: 6.0 }
+    size = cell.area.sqrt() / 62.0 * shrink
+    head = center - Vector { y: 8.0 * size }
+    expect has_shirt_of(tab, head, size, sitter.child.look)
+    mouths.push(mouth_at(tab, head, size))
+    stars.push(stars_at(tab, center + Vector { y: 12.0 * size }, 3.6 * size))
+  }
+
+  expect stars == [1, 1, 1, 0, 3, 1]
+  expect mouths == ["smile", "smile", "smile", "frown", "open", "smile"]
+
+  // A claim gives the caption's words, and this sees that they aren't covered or out of the frame.
+  expect List
+    .filled_by(60, x => Vector { x: F64(x) - 100.0, y: 342.0 })
+    .any(place => is_gold(color_of(tab, place)))
+}
