@@ -27,6 +27,10 @@ table expression_for(mood: Mood) -> Expression {
   :soaked   => :wailing
 }
 
+claim every mood: Mood {
+  (expression_for(mood) is :content | :delighted) == (mood == :cozy)
+}
+
 pub table expression_after(stars: Stars) -> Expression {
   0    => :glum
   1    => :content
@@ -35,6 +39,10 @@ pub table expression_after(stars: Stars) -> Expression {
 
 // `lettering` enlarges the words on a small screen.
 pub fn draw_children(pen: Pen, ride: Ride, time: F64, lettering: F64) {
+  claim every child in ride.at_stage(:riding) {
+    draw_rider(ride: ride, child: child) called and draw_labels(ride: ride, child: child) called
+  }
+
   draw_queue(pen, ride, time)
   riders = ride.at_stage(:riding)
   for child in riders { draw_rider(pen, ride, child, time) }
@@ -59,6 +67,15 @@ fn draw_queue(pen: Pen, ride: Ride, time: F64) {
 }
 
 fn draw_rider(pen: Pen, ride: Ride, child: Child, time: F64) {
+  // A child who has landed is drawn where they stand, with the face of their own mood.
+  claim draw_figure.calls.size == 1
+  claim ride.seconds_since(child) / leap_seconds < 1.0
+    or draw_figure(
+      look: child.look,
+      expression: expression_for(ride.mood_of(child)),
+      center: child.at,
+    ) called
+
   leap = ride.seconds_since(child) / leap_seconds
   if leap < 1.0 {
     draw_figure(
@@ -79,6 +96,18 @@ fn draw_rider(pen: Pen, ride: Ride, child: Child, time: F64) {
 }
 
 fn draw_labels(pen: Pen, ride: Ride, child: Child, lettering: F64) {
+  // A child who has landed has a tag just when they aren't cozy, and it says what's wrong.
+  claim if not (ride.seconds_since(child) < leap_seconds) {
+    match ride.mood_of(child) {
+      :cozy => draw_tag never called
+      :squeezed => draw_tag(words: "Too tight!") called
+      :lost => draw_tag(words: "Too big!") called
+      :soaked => draw_tag(words: "Outside!") called
+    }
+  }
+
+  claim draw_tag.calls.size <= 1
+
   if ride.seconds_since(child) < leap_seconds { return }
   draw_name(pen, ride.foam, child, lettering)
   mood = ride.mood_of(child)
@@ -87,6 +116,11 @@ fn draw_labels(pen: Pen, ride: Ride, child: Child, lettering: F64) {
 }
 
 fn draw_name(pen: Pen, foam: Foam, child: Child, lettering: F64) {
+  claim match child.space {
+    :cell(id) => write(text: "{child.name} {side_count(foam.cells[id])}") called
+    :outside => write(text: child.name) called
+  }
+
   words = if child.space is :cell(id) {
     "{child.name} {side_count(foam.cells[id])}"
   } else {
@@ -125,6 +159,8 @@ fn draw_ripples(pen: Pen, center: Vector, time: F64) {
 }
 
 fn draw_tag(pen: Pen, words: Str, center: Vector, size: F64) {
+  claim write(text: words) called
+
   set_lettering(pen, size)
   half_width = pen.measure_text(words).width / 2.0
   pen.begin_path()

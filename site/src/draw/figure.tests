@@ -1,6 +1,6 @@
 // Reads a figure back from the pool's canvas. `head` is the middle of its face.
 import test_tabs { BrowserTab }
-import ../playing { color_of }
+import ../playing { color_of, is_painted }
 
 // A smile is lower in the middle than a frown is, and an open mouth covers both places.
 pub fn mouth_at(tab: BrowserTab, head: Vector, size: F64) -> Text {
@@ -14,12 +14,7 @@ pub fn mouth_at(tab: BrowserTab, head: Vector, size: F64) -> Text {
   }
 }
 
-// The portrait's shimmer adds up to 62 to each of red, green and blue.
-pub fn has_shirt_of(tab: BrowserTab, head: Vector, size: F64, look: Int) -> Bool {
+pub fn has_shirt_of(tab: BrowserTab, head: Vector, size: F64, look: Int, shimmer: Int) -> Bool {
   color = color_of(tab, head + Vector { y: 13.5 } * size)
-  shirt = shirts[look % shirts.size]
-  [(color.r, 1), (color.g, 3), (color.b, 5)].all(((seen, at)) => {
-    plain = shirt[at..at + 2].parse_digits(16) else panic("a shirt's color is in hex")
-    plain - 2 <= seen <= plain + 62
-  })
+  is_painted(color, shirts[look % shirts.size], shimmer: shimmer)
 }

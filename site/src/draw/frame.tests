@@ -1,10 +1,13 @@
 import test_tabs { wait }
-import ../playing { color_of, is_gold, open_fair, ride_after, stars_at }
+import ../playing { color_of, is_painted, open_fair, ride_after, stars_at }
 import ./figure { has_shirt_of, mouth_at }
 
 with test_tabs
 
 const shrink = room_for_raft / pool_radius
+
+// The band of light adds up to 24% of full brightness.
+const shimmer = 62
 
 test "the portrait shows each child in a cell, with their own clothes, face and stars" {
   set_time_limit(180s)
@@ -22,9 +25,9 @@ test "the portrait shows each child in a cell, with their own clothes, face and 
     center = cell.center * shrink + Vector { y: 6.0 }
     size = cell.area.sqrt() / 62.0 * shrink
     head = center - Vector { y: 8.0 * size }
-    expect has_shirt_of(tab, head, size, sitter.child.look)
+    expect has_shirt_of(tab, head, size, sitter.child.look, shimmer)
     mouths.push(mouth_at(tab, head, size))
-    stars.push(stars_at(tab, center + Vector { y: 12.0 * size }, 3.6 * size))
+    stars.push(stars_at(tab, center + Vector { y: 12.0 * size }, 3.6 * size, shimmer: shimmer))
   }
 
   expect stars == [1, 1, 1, 0, 3, 1]
@@ -33,5 +36,5 @@ test "the portrait shows each child in a cell, with their own clothes, face and 
   // A claim gives the caption's words, and this sees that they aren't covered or out of the frame.
   expect List
     .filled_by(60, x => Vector { x: F64(x) - 100.0, y: 342.0 })
-    .any(place => is_gold(color_of(tab, place)))
+    .any(place => is_painted(color_of(tab, place), gold))
 }

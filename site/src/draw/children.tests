@@ -1,0 +1,37 @@
+import test_tabs { BrowserTab, css, wait }
+import ../playing { color_of, is_cream, ride_after, stars_at, start_ride }
+
+with test_tabs
+
+// A tag is cream along its top, and has dark red words along its middle.
+fn has_tag(tab: BrowserTab, child: Child) -> Bool {
+  center = child.at - Vector { y: 35.0 }
+  [-20.0, 0.0, 20.0].all(x => is_cream(color_of(tab, center + Vector { x, y: -7.5 })))
+    and List
+      .filled_by(20, x => center + Vector { x: F64(x) - 15.0, y: 1.0 })
+      .any(place => color_of(tab, place).g < 100)
+}
+
+test "each child who's uncomfortable has a tag, and the booth says the same" {
+  set_time_limit(180s)
+  tab = start_ride(:evening)
+  wait(44s)
+  riders = ride_after(:evening, 44).at_stage(:riding)
+  expect tab.texts(css(".name")) == riders.map(child => child.name)
+  expect tab.texts(css(".mood")) == ["Too tight", "Too big", "Cozy", "Cozy", "Cozy", "Outside"]
+  expect tab.texts(css(".unhappy .mood")) == ["Too tight", "Too big", "Outside"]
+  expect riders.map(child => has_tag(tab, child)) == [true, true, false, false, false, true]
+}
+
+test "those who have finished line up in that order, each with their own stars" {
+  set_time_limit(180s)
+  tab = start_ride(:morning)
+  wait(56s)
+
+  // The fourth child left early, before the third had finished.
+  stars = List.filled_by(6, place => {
+    stars_at(tab, boardwalk(-1.3 - F64(place)) + Vector { y: 16.0 * 0.95 }, 5.5 * 0.95)
+  })
+
+  expect stars == [1, 1, 0, 1, 3, 0]
+}
