@@ -2,6 +2,7 @@
 import browser
 import math { tau }
 import ../foam/film { Film }
+import ../foam/foam { Foam }
 import ../hand { Tool }
 import ../ride/blowing { child_near }
 import ../ride/ride { Ride }
@@ -32,6 +33,8 @@ pub fn draw_spray(pen: Pen, spray: Spray, time: F64) {
 
 // Shows what a press would do.
 pub fn draw_tool(pen: Pen, ride: Ride, tool: Tool, aim: Vector, is_pressing: Bool, time: F64) {
+  claim if tool == :pop { draw_pin(ride: ride, aim: aim) called } else { draw_pin never called }
+
   match tool {
     :blow => if not is_pressing { draw_wand(pen, ride, aim) }
     :pop => draw_pin(pen, ride, aim)
@@ -40,6 +43,8 @@ pub fn draw_tool(pen: Pen, ride: Ride, tool: Tool, aim: Vector, is_pressing: Boo
 }
 
 fn draw_wand(pen: Pen, ride: Ride, aim: Vector) {
+  claim trace_arc(center: child_near(ride.children, aim)?.at else aim) called
+
   child = child_near(ride.children, aim)
   trace_arc(pen, child?.at else aim, if child is none { 20.0 } else { 38.0 })
   pen.fill_style = "rgb(210 240 255 / 0.14)"
@@ -51,6 +56,19 @@ fn draw_wand(pen: Pen, ride: Ride, aim: Vector) {
 
 // Lights up the wall that would pop, and the cells that it parts.
 fn draw_pin(pen: Pen, ride: Ride, aim: Vector) {
+  // `Ride.pop` claims to pop this same wall.
+  claim if ride.wall_near(aim) is some(wall) {
+    trace_film(film: ride.foam.shape.films[wall]) called and trace_film.calls.size == 1
+  } else {
+    trace_film never called
+  }
+
+  claim before Foam.outline(_, cell) {
+    ride.wall_near(aim) is some(wall)
+      and (ride.foam.net.left_of(wall) == :cell(cell)
+        or ride.foam.net.right_of(wall) == :cell(cell))
+  }
+
   if ride.wall_near(aim) is some(wall) {
     for end in [wall, -wall] {
       :cell(cell) = ride.foam.net.left_of(end) else continue
@@ -68,6 +86,8 @@ fn draw_pin(pen: Pen, ride: Ride, aim: Vector) {
 }
 
 fn draw_sponge(pen: Pen, aim: Vector, is_pressing: Bool, time: F64) {
+  claim disc(center: aim, radius: sponge_reach) called
+
   disc(
     pen,
     aim,
