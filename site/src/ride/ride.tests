@@ -34,6 +34,35 @@ test "films thin a fifth slower in the morning, and a fifth faster in the evenin
   }
 }
 
+test "during a ride, the walls round a child thin faster than they would alone" {
+  var ride = Ride(:afternoon, 1)
+  run(edit ride, 1)
+  :cell(cell) = ride.children[0].space else panic("the first child lands in a cell")
+  before = copy ride.foam
+  var alone = copy before
+  wear.dry_films(edit alone, [], 1.0)
+  ride.tick()
+  for end in before.walls_of(cell) {
+    was = before.shape.film(end).wetness
+    times = (was - ride.foam.shape.film(end).wetness) / (was - alone.shape.film(end).wetness)
+    expect times.is_near(5.36, 0.01)
+  }
+}
+
+test "during a ride, children who are crushed together burst their thinnest wall" {
+  var ride = Ride(:evening, 1)
+  run(edit ride, 1)
+  first = copy ride.children[0]
+  :cell(cell) = first.space else panic("the first child lands in a cell")
+  for index in 1..10 {
+    ride.children[index] = Child { ..first, name: ride.children[index].name }
+  }
+
+  thinnest = ride.foam.walls_of(cell)[1]
+  ride.foam.set_wetness(thinnest, 0.3)
+  expect ride.tick().count(event => event is :burst(_)) == 1 and not ride.foam.net.has(thinnest)
+}
+
 test "a ride that's left alone still comes to an end" {
   set_time_limit(120s)
   var ride = Ride(:morning, 1)

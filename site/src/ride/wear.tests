@@ -1,21 +1,10 @@
 import random
 import ../foam/raft { new_raft }
-import ./turn { Turn }
+import ./child { child_in }
 
 fn raft() -> Foam {
   var rng = random.new(1)
   new_raft(edit rng, 7, 8000.0)
-}
-
-fn child_in(foam: Foam, cell: Int) -> Child {
-  Child {
-    name: "Ada",
-    look: 0,
-    turn: Turn(60),
-    stage: :riding,
-    at: foam.cells[cell].center,
-    space: :cell(cell),
-  }
 }
 
 test "an ordinary film lasts about four minutes, and a long one or one in drier air lasts less" {
