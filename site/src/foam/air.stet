@@ -31,7 +31,7 @@ pub fn Air.total(self) -> Int { @held.values().sum() }
 // Makes a cell from air that's taken out of `source`, as far as that has any.
 pub fn Air.add_cell(edit self, source: Space, wanted: Wisps) -> Int {
   require @has(source)
-  claim not (old @held).has(result)
+  claim not (old @held).has(result) and @held.size == old @held.size + 1
   claim every cell: Int { @held.has(cell) == (cell == result or (old @held).has(cell)) }
   claim source == :outside or @held.values().sum() == old @held.values().sum()
 

@@ -153,6 +153,8 @@ pub fn Foam.blow(edit self, bubble: Circle) -> Int? {
     if (old self).has(space) { @has(space) }
   }
 
+  claim @air.held.size == old @air.held.size + if result is none { 0 } else { 1 }
+
   onto = try @shape.nearest_spot(@net, @space_at(bubble.center), bubble.center)
   cell = @air.add_cell(:outside, wisps_in(pi * bubble.radius * bubble.radius + spare_air))
   tether = @net.tether(onto.end, cell)

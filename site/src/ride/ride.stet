@@ -84,6 +84,13 @@ pub fn Ride.at_stage(self, stage: Stage) -> List<Child> {
 pub fn Ride.mood_of(self, child: Child) -> Mood { mood_of(@foam, @children, child) }
 
 pub fn Ride.least_comfortable(self) -> Child? {
+  claim (result is none) == @children.all(child => child.stage != :riding)
+  claim if result is some(found) {
+    found.stage == :riding and every child in @children {
+      child.stage != :riding or found.turn.comfort <= child.turn.comfort
+    }
+  }
+
   @at_stage(:riding).min_by(child => child.turn.comfort)
 }
 
@@ -143,6 +150,13 @@ pub fn Ride.tick(edit self, sponge: Vector? = none) -> ignorable List<Event> {
 // Starts a bubble, which goes on growing until `stop_blowing`.
 pub fn Ride.start_blowing(edit self, aim: Vector) {
   claim if fails { identical(self, old self) }
+
+  // A press makes just one cell, for the price of a tap, and a full pool takes none.
+  claim if succeeds {
+    @foam.air.held.size == old @foam.air.held.size + 1
+      and @soap.drops == old @soap.drops - blowing.tap_price
+      and not blowing.is_pool_full(old @foam)
+  }
 
   center = blowing.child_near(@children, aim)?.at else aim
   if center.length() > pool_radius + 10.0 { fail Refusal.beyond_pool }
