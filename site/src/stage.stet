@@ -46,6 +46,8 @@ fn draw_scene(pen: Pen) {
 }
 
 fn draw_pool(pen: Pen, time: F64) {
+  claim draw_seepage called and draw_side_counts called
+
   draw_foam(pen, game.ride.foam, time)
   draw_seepage(pen, game.ride.foam, time)
   draw_side_counts(pen, game.ride.foam, game.ride.children, lettering())

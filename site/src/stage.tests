@@ -46,6 +46,23 @@ test "each wall is drawn where it is, in the color of its wetness" {
   expect seen.size == 3
 }
 
+test "an empty cell shows its count of sides, in pink if it's shrinking and green if it's growing" {
+  set_time_limit(120s)
+  tab = start_ride(:morning)
+  wait(750ms)
+  var ride = ride_after(:morning, 0)
+  for _ in 0..45 { ride.tick() }
+  for sides in [5, 7] {
+    cell = ride.foam.cells.values().first_where(cell => cell.sides == sides)
+      else panic("the raft has cells of both kinds")
+    ink = List
+        .filled_by(20, x => color_of(tab, cell.center + Vector { x: F64(x - 10) }))
+        .max_by(color => color.a)
+      else panic("there are twenty")
+    expect ink.a > 150 and (ink.r > ink.g) == (sides == 5)
+  }
+}
+
 test "clicking and typing at random never breaks the page" {
   set_time_limit(180s)
   tab = start_ride(:evening)

@@ -1,5 +1,6 @@
 import test_tabs { BrowserTab, css, wait }
 import ../playing { color_of, is_cream, ride_after, stars_at, start_ride }
+import ./figure { has_shirt_of }
 
 with test_tabs
 
@@ -21,6 +22,17 @@ test "each child who's uncomfortable has a tag, and the booth says the same" {
   expect tab.texts(css(".mood")) == ["Too tight", "Too big", "Cozy", "Cozy", "Cozy", "Outside"]
   expect tab.texts(css(".unhappy .mood")) == ["Too tight", "Too big", "Outside"]
   expect riders.map(child => has_tag(tab, child)) == [true, true, false, false, false, true]
+}
+
+test "those who are waiting stand in a queue, in the order that they'll jump" {
+  set_time_limit(120s)
+  tab = start_ride(:morning)
+  wait(4s)
+  for place, child in ride_after(:morning, 0).children[2..] {
+    expect has_shirt_of(tab, boardwalk(F64(place)) - Vector { y: 1.9 }, 0.95, child.look, 0)
+  }
+
+  expect color_of(tab, boardwalk(4.0)).a == 0
 }
 
 test "those who have finished line up in that order, each with their own stars" {

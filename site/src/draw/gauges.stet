@@ -22,14 +22,25 @@ fn trend_of(cell: Cell) -> Trend {
 
 // An arrowhead drifts through each wall, from the higher pressure to the lower.
 pub fn draw_seepage(pen: Pen, foam: Foam, time: F64) {
+  claim every wall, film in foam.shape.films {
+    if seepage_arrow(foam, wall) is some(arrow) {
+      arrowhead(middle: film.point_at(0.5), arrow: arrow) called
+    }
+  }
+
   for wall, film in foam.shape.films {
     arrow = seepage_arrow(foam, wall) else continue
-    (downwind, along) = (arrow * 3.6, arrow.turned_left() * 3.6)
     drift = (time * 0.55 + scatter(wall)).floor_mod(1.0)
-    tip = film.point_at(0.5) + downwind * (drift * 7.0 - 3.0)
-    trace_lines(pen, [tip - downwind + along, tip, tip - downwind - along])
+    trace_lines(pen, arrowhead(film.point_at(0.5), arrow, drift))
     stroke(pen, 1.5, "rgb(255 255 255 / {(2.6 * drift * (1.0 - drift)).to_fixed(2)})")
   }
+}
+
+// Its tip is the middle point. As `drift` goes from 0 to 1, it passes through `middle`.
+fn arrowhead(middle: Vector, arrow: Vector, drift: F64) -> [Vector; 3] {
+  (downwind, along) = (arrow * 3.6, arrow.turned_left() * 3.6)
+  tip = middle + downwind * (drift * 7.0 - 3.0)
+  [tip - downwind + along, tip, tip - downwind - along]
 }
 
 // The direction in which air is passing through a wall, unless that's very little.
@@ -46,6 +57,10 @@ pub fn side_count(cell: Cell) -> Text { "{cell.sides}{trend_of(cell).arrow}" }
 
 // A cell that has a child in it shows its count beside their name instead.
 pub fn draw_side_counts(pen: Pen, foam: Foam, children: [Child], lettering: F64) {
+  claim before write(_, text, center, _, _) {
+    any _, cell in foam.cells { identical(center, cell.center) and text == side_count(cell) }
+  }
+
   for id, cell in foam.cells {
     if cell.area > 1200.0
         and count_in(children, id) == 0

@@ -22,3 +22,10 @@ test "each arrow points from a higher pressure into a lower one" {
 
   expect arrows >= 12
 }
+
+test "an arrowhead points the way of its arrow, and drifts through the wall that way" {
+  (middle, arrow) = (Vector { x: 100.0, y: 50.0 }, Vector { x: 1.0 })
+  (early, late) = (arrowhead(middle, arrow, 0.1), arrowhead(middle, arrow, 0.9))
+  expect early[1].x < middle.x < late[1].x
+  expect late[0].x < late[1].x and late[2].x < late[1].x and late[1].y == middle.y
+}
