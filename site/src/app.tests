@@ -98,8 +98,18 @@ test "a better ride replaces the record for that ride alone" {
   tab.click("Morning paddle")
   wait(65s)
   expect tab.is_visible("Your best on this ride is 7.")
-  tab.click("All rides")
+  tab.click("Ride again")
+  expect tab.texts(css("h1")) == ["Morning paddle"]
+  tab.reload()
   expect tab.texts(css(".best")) == ["★ 7/18", "★ 2/60"]
+}
+
+test "the ride behind the welcome starts again when it ends, and sets no record" {
+  set_time_limit(240s)
+  expect ride_after(:evening, 102).is_over()
+  tab = open_fair()
+  wait(105s)
+  expect tab.count(css(".ticket")) == 3 and tab.stored(:local, "records") is none
 }
 
 test "records that can't be read are ignored" {

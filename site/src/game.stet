@@ -66,6 +66,9 @@ pub fn start_blowing(aim: Vector) {
 pub fn stop_blowing() { @ride.stop_blowing() }
 
 pub fn pop(aim: Vector) {
+  claim Ride.pop.calls.size == 1
+  claim before Ride.pop(_, at) { identical(at, aim) }
+
   spray(@ride.pop(aim))
   sound.pop()
 }

@@ -28,6 +28,8 @@ pub fn choose(tool: Tool) {
 pub fn aim_at(point: Vector?) { @aim = point }
 
 pub fn press() {
+  claim game.pop.calls.size <= 1
+
   at = @aim else return
   if @is_pressing or not game.is_running { return }
   @is_pressing = true
@@ -45,6 +47,8 @@ fn use_tool(at: Vector) {
 
 // This is called on every frame, so that a sponge that's held down goes on working.
 pub fn keep_pressing() {
+  claim never uses game.pop
+
   if not game.is_running { release() }
   if @is_pressing and @tool == :rewet and @aim is some(at) {
     game.rewet(at) catch reason { explain(reason) }

@@ -1,5 +1,8 @@
 import test_tabs { css, role, wait }
-import ./playing { click_at, color_of, pixel_of, point_to, ride_after, soap_percent, start_ride }
+import ./draw/shapes
+import ./playing {
+  click_at, color_of, is_painted, pixel_of, point_to, ride_after, soap_percent, start_ride,
+}
 import ./ride/ride { Ride }
 
 with test_tabs
@@ -43,6 +46,19 @@ test "a touch that's canceled, or a change of tool, stops the blowing" {
   if each(true, false) { tab.cancel_touch() } else { tab.press_in("Pop", "enter") }
   wait(2s)
   expect soap_percent(tab) == 94
+}
+
+test "a second finger takes over, and lifting the first doesn't let go of its bubble" {
+  set_time_limit(120s)
+  tab = start_ride(:morning)
+  (first, second) = (pixel_of(tab, open_water), pixel_of(tab, open_water * -1.0))
+  tab.finger_down(css("#pool"), first.x, first.y)
+  tab.finger_down(css("#pool"), second.x, second.y, finger: 2)
+  tab.finger_up()
+  wait(2s)
+
+  // Two taps would have left 81% by now.
+  expect soap_percent(tab) < 70
 }
 
 // The middle of a wall between a child's cell and the outside, and which child that is.
@@ -91,6 +107,41 @@ test "a drying wall is gold, and a dab of the sponge makes it pale again" {
   wait(250ms)
   expect soap_percent(tab) < 100
   expect color_of(tab, driest_film(ride_after(:morning, 6))).b > 200
+}
+
+test "a sponge that's held down rewets the walls that it's dragged to" {
+  set_time_limit(120s)
+  tab = start_ride(:morning)
+  tab.click("Rewet")
+  point_to(tab, open_water)
+  tab.pointer_down()
+  wait(6s)
+  film = driest_film(ride_after(:morning, 6))
+  point_to(tab, film)
+  wait(250ms)
+  point_to(tab, open_water)
+  wait(250ms)
+  expect color_of(tab, film).b > 200 and color_of(tab, film).a == 255
+}
+
+test "a dab stops working soon after it's lifted, and the wall dries again" {
+  set_time_limit(120s)
+  tab = start_ride(:evening)
+  tab.click("Rewet")
+  wait(2s)
+  var ride = ride_after(:evening, 2)
+  :cell(cell) = ride.children[0].space else panic("the first child lands in a cell")
+  place = ride.foam.shape.film(ride.foam.walls_of(cell)[3]).point_at(0.5)
+  click_at(tab, place)
+  tab.hover("Rewet")
+  wait(10s)
+  for tick in 0..600 {
+    ride.tick(sponge: if tick < 20 { place } else { none })
+  }
+
+  film = ride.foam.shape.films[ride.foam.shape.nearest_wall(place)]
+  expect film.distance_to(place) < 10.0 and 0.25 < film.wetness < 0.5
+  expect is_painted(color_of(tab, film.link_middle(1)), shapes.gold)
 }
 
 test "a press that can't work says why, for a moment" {

@@ -41,6 +41,21 @@ test "the arrows move the aim while they're held, and stop when the pool loses t
   expect color_of(tab, Vector { x: 345.0 }).a > 0
 }
 
+test "each arrow moves the aim its own way" {
+  set_time_limit(120s)
+  (key, way) =
+    each(("up", Vector { y: -1.0 }), ("down", Vector { y: 1.0 }), ("left", Vector { x: -1.0 }))
+  tab = start_ride(:morning)
+  point_to(tab, Vector {})
+  tab.press("3")
+  tab.key_down(key)
+  wait(1.5s)
+
+  // This is beside the gate, where the queue can't be taken for the sponge.
+  place = way * 320.0 + Vector { x: 20.0 }
+  expect color_of(tab, place).a > 0 and color_of(tab, place * -1.0).a == 0
+}
+
 test "no time passes during a pause, and the same key ends it" {
   set_time_limit(120s)
   tab = start_ride(:morning)

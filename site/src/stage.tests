@@ -1,6 +1,6 @@
 import math { pi, tau }
-import test_tabs { BrowserTab, TestColor, wait }
-import ./playing { color_of, is_cream, ride_after, start_ride }
+import test_tabs { BrowserTab, TestColor, css, wait }
+import ./playing { color_of, is_cream, open_fair, ride_after, start_ride }
 
 with test_tabs
 
@@ -61,6 +61,30 @@ test "an empty cell shows its count of sides, in pink if it's shrinking and gree
       else panic("there are twenty")
     expect ink.a > 150 and (ink.r > ink.g) == (sides == 5)
   }
+}
+
+test "a fast screen doesn't hurry the ride" {
+  set_time_limit(180s)
+  tab = open_fair()
+  tab.set_frame_rate(144)
+  tab.click("Morning paddle")
+
+  // The first child jumps in after one second.
+  wait(900ms)
+  expect tab.count(css(".name")) == 0
+  wait(200ms)
+  expect tab.count(css(".name")) == 1
+}
+
+test "the ride waits while its tab is hidden" {
+  set_time_limit(120s)
+  tab = start_ride(:morning)
+  wait(3.25s)
+  tab.hide()
+  wait(20s)
+  tab.show()
+  wait(250ms)
+  expect tab.texts(css(".seconds")) == ["23 s", "24 s"]
 }
 
 test "clicking and typing at random never breaks the page" {
