@@ -1,4 +1,5 @@
 import ../foam/motion { pool_radius }
+import ./ride { ride_that_took }
 
 fn expect_a_cell_each(ride: Ride) {
   var portrait = Portrait(ride)
@@ -31,4 +32,16 @@ test "Lantern finale on raft 213 ends with a portrait" {
   // The page waits two seconds for the last child to float away.
   for _ in 0..120 { ride.tick() }
   expect_a_cell_each(ride)
+}
+
+test "everyone keeps their cell while it swells, however long the ride took" (
+  plan: Plan,
+  ticks: u16,
+) {
+  set_time_limit(120s)
+  var portrait = Portrait(ride_that_took(plan, ticks))
+  for _ in 0..120 { portrait.tick() }
+  for sitter in portrait.sitters {
+    expect portrait.foam.space_at(portrait.foam.cells[sitter.cell].center) == :cell(sitter.cell)
+  }
 }

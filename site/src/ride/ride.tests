@@ -1,6 +1,8 @@
 import ../foam/soundness { expect_sound }
 import ./riding { expect_children_placed, riders, run }
 
+pub fn ride_that_took(plan: Plan, ticks: Int) -> Ride { Ride { ..Ride(plan, 1), ticks } }
+
 test "two children jump in at once, and the rest at the ride's own pace" {
   var ride = Ride(:afternoon, 1)
   run(edit ride, 15)
