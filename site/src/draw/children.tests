@@ -47,3 +47,19 @@ test "those who have finished line up in that order, each with their own stars" 
 
   expect stars == [1, 1, 0, 1, 3, 0]
 }
+
+test "a child's turn doesn't start while they're still in the air" {
+  set_time_limit(120s)
+  tab = start_ride(:morning)
+  tab.set_reduced_motion(true)
+  var ride = ride_after(:morning, 0)
+  for _ in 0..12 {
+    wait(250ms)
+    for _ in 0..15 { ride.tick() }
+    for child in ride.children.filter(child => child.turn.enclosed > 0) {
+      expect has_shirt_of(tab, child.at - Vector { y: 2.0 * 1.12 }, 1.12, child.look, 0)
+    }
+  }
+
+  expect tab.count(css(".name")) == 2
+}
