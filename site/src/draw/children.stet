@@ -67,14 +67,13 @@ fn draw_queue(pen: Pen, ride: Ride, time: F64) {
 }
 
 fn draw_rider(pen: Pen, ride: Ride, child: Child, time: F64) {
-  // A child who has landed is drawn where they stand, with the face of their own mood.
+  // A child whose turn is running is drawn where they stand, with the face of their own mood.
   claim draw_figure.calls.size == 1
-  claim ride.seconds_since(child) / leap_seconds < 1.0
-    or draw_figure(
-      look: child.look,
-      expression: expression_for(ride.mood_of(child)),
-      center: child.at,
-    ) called
+  claim draw_figure(
+    look: child.look,
+    expression: expression_for(ride.mood_of(child)),
+    center: child.at,
+  ) called
 
   leap = ride.seconds_since(child) / leap_seconds
   if leap < 1.0 {
@@ -96,14 +95,12 @@ fn draw_rider(pen: Pen, ride: Ride, child: Child, time: F64) {
 }
 
 fn draw_labels(pen: Pen, ride: Ride, child: Child, lettering: F64) {
-  // A child who has landed has a tag just when they aren't cozy, and it says what's wrong.
-  claim if not (ride.seconds_since(child) < leap_seconds) {
-    match ride.mood_of(child) {
-      :cozy => draw_tag never called
-      :squeezed => draw_tag(words: "Too tight!") called
-      :lost => draw_tag(words: "Too big!") called
-      :soaked => draw_tag(words: "Outside!") called
-    }
+  // A child has a tag just when they aren't cozy, and it says what's wrong.
+  claim match ride.mood_of(child) {
+    :cozy => draw_tag never called
+    :squeezed => draw_tag(words: "Too tight!") called
+    :lost => draw_tag(words: "Too big!") called
+    :soaked => draw_tag(words: "Outside!") called
   }
 
   claim draw_tag.calls.size <= 1
