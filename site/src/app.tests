@@ -23,7 +23,7 @@ test "the booth counts the children, and only counts down for those who are encl
   expect tab.is_visible("Nobody is in the pool just now.")
   expect tab.texts(css(".tally dd")) == ["20", "0", "0"]
 
-  // The children jump in after 1, 2, 6 and 10 seconds, and the fourth lands in the water.
+  // The children land after 1, 2, 6 and 10 seconds, and the fourth lands in the water.
   wait(13.5s)
   expect tab.texts(css(".tally dd")) == ["16", "0", "0"]
   expect tab.texts(css(".name")) == ride_after(:evening, 0).children[..4].map(child => child.name)
@@ -35,7 +35,7 @@ test "the booth counts the children, and only counts down for those who are encl
   expect comfort == "72"
 }
 
-// On raft 1, these turns end after 26, 27, 36, 32.5, 54 and 61 seconds.
+// On raft 1, these turns end after 26, 27, 36, 32.5, 54 and 61.55 seconds.
 const morning_stars = [1, 1, 1, 0, 3, 1]
 
 test "the booth counts those who have finished and their stars, and takes them off its list" {
@@ -106,9 +106,9 @@ test "a better ride replaces the record for that ride alone" {
 
 test "the ride behind the welcome starts again when it ends, and sets no record" {
   set_time_limit(240s)
-  expect ride_after(:evening, 102).is_over()
+  expect ride_after(:evening, 105).is_over()
   tab = open_fair()
-  wait(105s)
+  wait(108s)
   expect tab.count(css(".ticket")) == 3 and tab.stored(:local, "records") is none
 }
 

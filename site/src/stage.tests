@@ -69,7 +69,7 @@ test "a fast screen doesn't hurry the ride" {
   tab.set_frame_rate(144)
   tab.click("Morning paddle")
 
-  // The first child jumps in after one second.
+  // The first child lands after one second.
   wait(900ms)
   expect tab.count(css(".name")) == 0
   wait(200ms)

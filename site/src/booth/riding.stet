@@ -22,7 +22,7 @@ pub view Riding() {
     </button>
   </header>
   <dl class="tally">
-    <div><dt>"Waiting"</dt><dd>{game.ride.at_stage(:queuing).size}</dd></div>
+    <div><dt>"Waiting"</dt><dd>{game.ride.waiting()}</dd></div>
     <div><dt>"Finished"</dt><dd>{game.ride.at_stage(:done).size}</dd></div>
     <div><dt>"Stars"</dt><dd class="stars">{game.ride.stars()}</dd></div>
   </dl>

@@ -4,7 +4,7 @@ import math { pi, tau }
 import ../foam/foam { Foam }
 import ../foam/motion { pool_radius }
 import ../ride/child { Child }
-import ../ride/gate { gate_angle }
+import ../ride/gate { gate_angle, leap_ticks }
 import ../ride/ride { Ride }
 import ../ride/turn { Mood, Stars }
 import ../vector { Vector }
@@ -16,7 +16,6 @@ import ./shapes {
 
 const boardwalk_middle = pool_radius + 33.0
 const spacing = 0.105
-const leap_seconds = 0.55
 const float_seconds = 1.5
 const dial_radius = 24.0
 
@@ -47,6 +46,7 @@ pub fn draw_children(pen: Pen, ride: Ride, time: F64, lettering: F64) {
   riders = ride.at_stage(:riding)
   for child in riders { draw_rider(pen, ride, child, time) }
   for child in riders { draw_labels(pen, ride, child, lettering) }
+  for child in ride.at_stage(:leaping) { draw_leaper(pen, ride, child, time) }
   draw_finished(pen, ride, time)
 }
 
@@ -59,11 +59,22 @@ fn eased(share: F64) -> F64 { (1.0 - (share.clamp(0.0, 1.0) * pi).cos()) / 2.0 }
 fn draw_queue(pen: Pen, ride: Ride, time: F64) {
   first = ride.children.find_where(child => child.stage == :queuing) else return
 
-  // After each jump, everyone shuffles forward.
-  shuffle = if first == 0 { 0.0 } else { 1.0 - eased(ride.seconds_since(ride.children[first - 1])) }
+  // During each leap, everyone shuffles forward.
+  leaper = ride.children.first_where(child => child.stage == :leaping)
+  shuffle = if leaper is some(child) { 1.0 - eased(share_of_leap(ride, child)) } else { 0.0 }
   for place, child in ride.children[first..] {
     draw_figure(pen, child.look, :content, boardwalk(F64(place) + shuffle), 0.95, time)
   }
+}
+
+fn share_of_leap(ride: Ride, child: Child) -> F64 {
+  F64(ride.ticks - child.since) / F64(leap_ticks)
+}
+
+fn draw_leaper(pen: Pen, ride: Ride, child: Child, time: F64) {
+  leap = share_of_leap(ride, child)
+  at = boardwalk(0.0).mix(child.at, leap)
+  draw_figure(pen, child.look, :delighted, at, 1.1 + (leap * pi).sin(), time)
 }
 
 fn draw_rider(pen: Pen, ride: Ride, child: Child, time: F64) {
@@ -74,19 +85,6 @@ fn draw_rider(pen: Pen, ride: Ride, child: Child, time: F64) {
     expression: expression_for(ride.mood_of(child)),
     center: child.at,
   ) called
-
-  leap = ride.seconds_since(child) / leap_seconds
-  if leap < 1.0 {
-    draw_figure(
-      pen,
-      child.look,
-      :delighted,
-      boardwalk(0.0).mix(child.at, leap),
-      1.1 + (leap * pi).sin(),
-      time,
-    )
-    return
-  }
 
   mood = ride.mood_of(child)
   if mood == :soaked { draw_ripples(pen, child.at, time) }
@@ -105,7 +103,6 @@ fn draw_labels(pen: Pen, ride: Ride, child: Child, lettering: F64) {
 
   claim draw_tag.calls.size <= 1
 
-  if ride.seconds_since(child) < leap_seconds { return }
   draw_name(pen, ride.foam, child, lettering)
   mood = ride.mood_of(child)
   above = child.at - Vector { y: dial_radius + 11.0 * lettering }

@@ -21,7 +21,7 @@ fn lit_walls(tab: BrowserTab, foam: Foam, walls: [End]) -> List<End> {
 // Nothing else in an empty pool hides the water altogether.
 fn has_film_at(tab: BrowserTab, place: Vector) -> Bool { color_of(tab, place).a > 240 }
 
-// The first child jumps in after a second, so until then nobody stands in front of a wall.
+// The first child lands after a second, so until then nobody stands in front of a wall.
 test "the pin lights up the wall that it's beside and no other, and a press pops that one" {
   set_time_limit(180s)
   tab = start_ride(:morning)

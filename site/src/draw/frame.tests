@@ -16,9 +16,11 @@ test "the portrait shows each child in a cell, with their own clothes, face and 
   tab.click("Morning paddle")
   wait(70s)
 
-  // The last child leaves after 61 seconds, and the portrait is taken two seconds later.
-  var portrait = Portrait(ride_after(:morning, 63))
-  for _ in 0..7 * 60 { portrait.tick() }
+  // The last child leaves after 61.55 seconds, and the portrait is taken two seconds later.
+  var ride = ride_after(:morning, 63)
+  for _ in 0..33 { ride.tick() }
+  var portrait = Portrait(ride)
+  for _ in 33..7 * 60 { portrait.tick() }
   var stars = List<Int>(), mouths = List<Text>()
   for sitter in portrait.sitters {
     cell = portrait.foam.cells[sitter.cell]

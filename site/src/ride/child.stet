@@ -21,9 +21,11 @@ const elbow_room = 60.0
 const stroll = 0.6
 const dodge = 4.0
 
-pub type Stage = queuing | riding | done
+// A child who's leaping is still in the air, so their turn hasn't begun.
+pub type Stage = queuing | leaping | riding | done
 
-// `look` chooses their hair and clothes, and `since` is the tick at which their stage began.
+// `look` chooses their hair and clothes, and `since` is the tick at which their stage began. `at`
+// is where they stand, or where they'll land.
 pub data Child {
   key name: Text,
   look: Int,
@@ -33,6 +35,8 @@ pub data Child {
   at: Vector = Vector {},
   space: Space = :outside,
 }
+
+pub fn Child.is_waiting(self) -> Bool { @stage is :queuing | :leaping }
 
 pub fn new_queue(edit rng: Rng, plan: Plan) -> List<Child> {
   claim every child in result { child.stage == :queuing and child.space == :outside }

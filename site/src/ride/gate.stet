@@ -10,6 +10,9 @@ import ./turn { least_room, most_room }
 // The gate is at the bottom of the picture.
 pub const gate_angle = pi / 2.0
 
+// A child is in the air for this long.
+pub const leap_ticks = 33
+
 // Every fourth child is too eager to aim, and lands in the water. So does one who finds no cell
 // free.
 pub fn landing_place(edit rng: Rng, foam: Foam, children: [Child], index: Int) -> Vector {

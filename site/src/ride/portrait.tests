@@ -24,14 +24,9 @@ test "each child has a cell of their own, of the same size, inside the frame" {
 }
 
 // The first raft for this portrait settles with 19 cells for 20 children.
-test "Lantern finale on raft 213 ends with a portrait" {
+test "a Lantern finale that took 107 seconds ends with a portrait" {
   set_time_limit(120s)
-  var ride = Ride(:evening, 213)
-  while not ride.is_over() { ride.tick() }
-
-  // The page waits two seconds for the last child to float away.
-  for _ in 0..120 { ride.tick() }
-  expect_a_cell_each(ride)
+  expect_a_cell_each(ride_that_took(:evening, 6420))
 }
 
 test "everyone keeps their cell while it swells, however long the ride took" (

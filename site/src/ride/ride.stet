@@ -8,7 +8,7 @@ import ../foam/raft { new_raft }
 import ../vector { Vector }
 import ./blowing { Puff }
 import ./child { Child, Stage, mood_of, new_queue, next_position }
-import ./gate { landing_place }
+import ./gate { landing_place, leap_ticks }
 import ./plan { Plan }
 import ./soap { Soap }
 import ./turn { Mood, Turn }
@@ -51,9 +51,9 @@ pub type Ride {
   claim every child in @children { child.stage != :done or child.turn.is_over() }
   // Nor is anyone kept on once either has run out.
   claim every child in @children { child.stage == :done or not child.turn.is_over() }
-  // Every turn is as long as the ticket says, and none of it is used up in the queue.
+  // Every turn is as long as the ticket says, and none of it is used up before they land.
   claim every child in @children { child.turn.length == @plan.turn * ticks_a_second }
-  claim every child in @children { child.stage != :queuing or child.turn.enclosed == 0 }
+  claim every child in @children { not child.is_waiting() or child.turn.enclosed == 0 }
   // No tool adds to a turn or takes from it. Only the passing of time does.
   claim every method except [tick] {
     @children.size == old @children.size
@@ -75,6 +75,7 @@ pub fn Ride.new(plan: Plan, seed: Int) -> Ride {
 }
 
 pub fn Ride.is_over(self) -> Bool { @children.all(child => child.stage == :done) }
+pub fn Ride.waiting(self) -> Int { @children.count(child => child.is_waiting()) }
 pub fn Ride.stars(self) -> Int { @children.sum(child => child.turn.stars()) }
 
 pub fn Ride.at_stage(self, stage: Stage) -> List<Child> {
@@ -94,7 +95,7 @@ pub fn Ride.least_comfortable(self) -> Child? {
   @at_stage(:riding).min_by(child => child.turn.comfort)
 }
 
-// How long it is since a child jumped in, or since they left.
+// How long it is since a child jumped, landed or left.
 pub fn Ride.seconds_since(self, child: Child) -> F64 { F64(@ticks - child.since) * tick_seconds }
 
 // `sponge` is where the player is rewetting, if they are. Returns what happened.
@@ -127,7 +128,17 @@ pub fn Ride.tick(edit self, sponge: Vector? = none) -> ignorable List<Event> {
   var events = List<Event>()
   @ticks += 1
   pass_time(edit @children, @foam)
+  prove every index, before in old @children {
+    counts = before.space != :outside and not before.turn.is_over()
+    @children[index].turn.enclosed == before.turn.enclosed + if counts { 1 } else { 0 }
+  }
+
+  prove every index, before in old @children {
+    has_spent_tick(before, @children[index].turn, (old self).mood_of(before))
+  }
+
   let_out(edit @children, @ticks, edit events)
+  land(edit @children, @foam, @ticks)
   let_in(edit @children, edit @rng, @foam, @plan, @ticks, edit events)
   move_children(edit @children, @foam)
 
@@ -221,6 +232,13 @@ spec fn has_spent_tick(before: Child, turn: Turn, mood: Mood) -> Bool {
 }
 
 fn pass_time(edit children: List<Child>, foam: Foam) {
+  claim children.size == old children.size
+  claim every index, before in old children {
+    children[index].name == before.name
+      and children[index].stage == before.stage
+      and children[index].turn.length == before.turn.length
+  }
+
   for index in 0..children.size {
     if children[index].stage == :riding and not children[index].turn.is_over() {
       mood = mood_of(foam, children, children[index])
@@ -230,6 +248,14 @@ fn pass_time(edit children: List<Child>, foam: Foam) {
 }
 
 fn let_out(edit children: List<Child>, now: Int, edit events: List<Event>) {
+  claim children.size == old children.size
+  claim every index, before in old children {
+    children[index].turn == before.turn
+      and children[index].name == before.name
+      and children[index].stage
+        == if before.stage == :riding and before.turn.is_over() { :done } else { before.stage }
+  }
+
   for edit child in children {
     if child.stage == :riding and child.turn.is_over() {
       child = Child { ..child, stage: :done, since: now, space: :outside }
@@ -238,7 +264,27 @@ fn let_out(edit children: List<Child>, now: Int, edit events: List<Event>) {
   }
 }
 
-// The next child jumps in when it's their time, or sooner if the pool is nearly empty.
+// Everyone has the turn that they had, and nobody has left or gone back to waiting.
+spec fn keeps_turns(before: [Child], after: [Child]) -> Bool {
+  after.size == before.size and every index, child in before {
+    after[index].turn == child.turn
+      and after[index].name == child.name
+      and (after[index].stage == :done) == (child.stage == :done)
+      and (child.is_waiting() or not after[index].is_waiting())
+  }
+}
+
+fn land(edit children: List<Child>, foam: Foam, now: Int) {
+  claim keeps_turns(old children, children)
+
+  for edit child in children {
+    if child.stage == :leaping and now >= child.since + leap_ticks {
+      child = Child { ..child, stage: :riding, since: now, space: foam.space_at(child.at) }
+    }
+  }
+}
+
+// The next child jumps so as to land when it's their time, or sooner if the pool is nearly empty.
 fn let_in(
   edit children: List<Child>,
   edit rng: Rng,
@@ -247,24 +293,22 @@ fn let_in(
   now: Int,
   edit events: List<Event>,
 ) {
+  claim keeps_turns(old children, children)
+
   index = children.find_where(child => child.stage == :queuing) else return
-  last_jump =
+  if children.any(child => child.stage == :leaping) { return }
+  last_landing =
     children.filter(child => child.stage == :riding).map(child => child.since).max() else 0
   gap = if children.count(child => child.stage == :riding) < 2 { 1 } else { plan.gap }
-  if now < last_jump + gap * ticks_a_second { return }
+  if now + leap_ticks < last_landing + gap * ticks_a_second { return }
   at = landing_place(edit rng, foam, children, index)
-  children[index] = Child {
-    ..children[index],
-    stage: :riding,
-    since: now,
-    at,
-    space: foam.space_at(at),
-  }
-
+  children[index] = Child { ..children[index], stage: :leaping, since: now, at }
   events.push(:jumped(children[index]))
 }
 
 fn move_children(edit children: List<Child>, foam: Foam) {
+  claim keeps_turns(old children, children)
+
   for index in 0..children.size {
     if children[index].stage == :riding {
       children[index].at = next_position(foam, children, children[index])
@@ -292,5 +336,10 @@ fn space_of(foam: Foam, child: Child) -> Space {
 }
 
 fn locate(edit children: List<Child>, foam: Foam) {
+  claim keeps_turns(old children, children)
+  claim every child in children {
+    child.space == space_of(foam, child) and foam.has(child.space)
+  }
+
   for edit child in children { child.space = space_of(foam, child) }
 }

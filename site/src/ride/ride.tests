@@ -198,3 +198,17 @@ test "walls that dry out together burst one in each tick, and each ends one cell
     expect ended_cells(before, ride.foam).size == expected
   }
 }
+
+test "a child in the air is still waiting, and is in no cell until they land" {
+  var ride = Ride(:morning, 1)
+  for _ in 0..26 { ride.tick() }
+  expect ride.tick() is [:jumped(_)]
+  for _ in 0..33 {
+    expect ride.children[0].stage == :leaping and ride.children[0].space == :outside
+    expect ride.waiting() == 6
+    ride.tick()
+  }
+
+  expect ride.waiting() == 5 and ride.children[0].space != :outside
+  expect ride.children[0].turn == Turn(25 * ticks_a_second)
+}

@@ -32,5 +32,5 @@ fn is_free(foam: Foam, children: [Child], vent: Vector) -> Bool {
   }
 
   foam.shape.clearance(vent) > 20.0
-    and children.all(child => child.stage != :riding or child.at.distance_to(vent) > 70.0)
+    and children.all(child => child.stage is :queuing | :done or child.at.distance_to(vent) > 70.0)
 }
