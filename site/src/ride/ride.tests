@@ -212,3 +212,20 @@ test "a child in the air is still waiting, and is in no cell until they land" {
   expect ride.waiting() == 5 and ride.children[0].space != :outside
   expect ride.children[0].turn == Turn(25 * ticks_a_second)
 }
+
+// The first child stands this far from the middle of a wall.
+fn with_a_child_beside(wall: End, distance: F64) -> Ride {
+  var ride = Ride(:morning, 1)
+  film = ride.foam.shape.films[wall]
+  middle = film.links() / 2
+  at = film.link_middle(middle) + film.link(middle).turned_left().with_length(distance)
+  ride.children[0] = Child { ..ride.children[0], stage: :riding, at, space: ride.foam.space_at(at) }
+  ride
+}
+
+test "a tap on a child who's pressed against a wall doesn't pay for a bubble beside them" {
+  var ride = with_a_child_beside(long_walls(Ride(:morning, 1).foam)[0], 4.0)
+  before = copy ride.children[0]
+  ride.start_blowing(before.at) catch :no_room {}
+  expect ride.children[0].space != before.space or ride.soap.drops == 6000
+}
