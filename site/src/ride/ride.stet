@@ -169,6 +169,11 @@ pub fn Ride.start_blowing(edit self, aim: Vector) {
       and not blowing.is_pool_full(old @foam)
   }
 
+  // A press on a child only takes soap if it leaves them inside the new cell.
+  claim if succeeds and blowing.child_near(old @children, aim) is some(child) {
+    not (old @foam).has(@foam.space_at(child.at))
+  }
+
   center = blowing.child_near(@children, aim)?.at else aim
   if center.length() > pool_radius + 10.0 { fail Refusal.beyond_pool }
   if blowing.is_pool_full(@foam) { fail Refusal.pool_full }

@@ -1,4 +1,4 @@
-import ../foam/soundness { expect_sound }
+import ../foam/soundness { expect_sound, is_inside }
 import ./riding { expect_children_placed, riders, run }
 
 pub fn ride_that_took(plan: Plan, ticks: Int) -> Ride { Ride { ..Ride(plan, 1), ticks } }
@@ -228,4 +228,22 @@ test "a tap on a child who's pressed against a wall doesn't pay for a bubble bes
   before = copy ride.children[0]
   ride.start_blowing(before.at) catch :no_room {}
   expect ride.children[0].space != before.space or ride.soap.drops == 6000
+}
+
+test "a tap encloses a child who's clear of the walls, and otherwise does that or costs nothing" (
+  pick: u8,
+  fifths: i8,
+) {
+  set_time_limit(120s)
+  walls = Ride(:morning, 1).foam.shape.films.keys()
+  var ride = with_a_child_beside(walls[Int(pick) % walls.size], F64(fifths) / 5.0)
+  before = copy ride
+  at = before.children[0].at
+  ride.start_blowing(at) catch :no_room {
+    expect before.foam.shape.clearance(at) < 13.0 and ride.soap.drops == 6000
+    return
+  }
+
+  :cell(cell) = ride.children[0].space else panic("the child is still outside")
+  expect not before.foam.has(:cell(cell)) and is_inside(at, ride.foam.outline(cell))
 }
