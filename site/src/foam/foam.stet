@@ -154,6 +154,7 @@ pub fn Foam.blow(edit self, bubble: Circle) -> Int? {
   }
 
   claim @air.held.size == old @air.held.size + if result is none { 0 } else { 1 }
+  claim if result is some(cell) { not (old self).has(:cell(cell)) }
 
   onto = try @shape.nearest_spot(@net, @space_at(bubble.center), bubble.center)
   cell = @air.add_cell(:outside, wisps_in(pi * bubble.radius * bubble.radius + spare_air))

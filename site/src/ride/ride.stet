@@ -174,12 +174,18 @@ pub fn Ride.start_blowing(edit self, aim: Vector) {
     not (old @foam).has(@foam.space_at(child.at))
   }
 
-  center = blowing.child_near(@children, aim)?.at else aim
+  child_at = blowing.child_near(@children, aim)?.at
+  center = child_at else aim
   if center.length() > pool_radius + 10.0 { fail Refusal.beyond_pool }
   if blowing.is_pool_full(@foam) { fail Refusal.pool_full }
   if @soap.drops < blowing.tap_price { fail Refusal.no_soap }
   bubble = blowing.room_for_bubble(@foam, center) else fail Refusal.no_room
-  cell = @foam.blow(bubble) else fail Refusal.no_room
+
+  // Near a wall, the only room may be beside the child, and a bubble there is no use to them.
+  var blown = copy @foam
+  cell = blown.blow(bubble) else fail Refusal.no_room
+  if child_at is some(at) and blown.space_at(at) != :cell(cell) { fail Refusal.no_room }
+  @foam = blown
   _ = @soap.spend(blowing.tap_price)
   for edit puff in @puffs { puff.is_held = false }
   @puffs.push(Puff { cell, owed: blowing.tap_area - @foam.cells[cell].area, is_held: true })
