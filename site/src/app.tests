@@ -104,6 +104,18 @@ test "a better ride replaces the record for that ride alone" {
   expect tab.texts(css(".best")) == ["★ 7/18", "★ 2/60"]
 }
 
+test "a record is kept if the player leaves while the last child is floating away" {
+  set_time_limit(180s)
+  tab = start_ride(:morning)
+  wait(62s)
+  expect tab.texts(css(".tally dd")) == ["0", "6", "7"]
+  tab.click("Pause")
+  tab.click("Leave this ride")
+  expect tab.texts(css(".best")) == ["★ 7/18"]
+  tab.reload()
+  expect tab.texts(css(".best")) == ["★ 7/18"]
+}
+
 test "the ride behind the welcome starts again when it ends, and sets no record" {
   set_time_limit(240s)
   expect ride_after(:evening, 105).is_over()
