@@ -38,6 +38,11 @@ pub var time = 0.0
 // Time that has passed, but is less than one of the ride's ticks.
 var spare_time = 0.0
 
+// From the moment that a player's ride is over, the record is at least their score.
+tested claim if @phase != :welcome and @ride.is_over() {
+  records.best_on(@ride.plan) is some(best) and best >= @ride.stars()
+}
+
 // An address such as ?raft=7 gives the same foam and children every time.
 fn new_ride(plan: Plan) -> Ride {
   chosen = (router.query("raft") else "").to_int()
