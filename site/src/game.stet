@@ -102,7 +102,14 @@ pub fn advance(seconds: F64) {
 fn tick() {
   if edit @portrait is some(portrait) { portrait.tick() }
   if not @is_running { return }
+  was_over = @ride.is_over()
   for event in @ride.tick(sponge: @dab?.at) { show(event) }
+
+  // The record doesn't wait for the portrait, since the player may leave before that.
+  if @phase == :riding and @ride.is_over() and not was_over {
+    records.note(@ride.plan, @ride.stars())
+  }
+
   @dab = @dab?.after_tick()
   if not has_emptied(@ride) { return }
   if @phase == :welcome { show_welcome() } else { finish() }
@@ -111,7 +118,6 @@ fn tick() {
 fn finish() {
   @phase = :finished
   @portrait = Portrait(@ride)
-  records.note(@ride.plan, @ride.stars())
   sound.fanfare()
 }
 
