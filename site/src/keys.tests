@@ -1,4 +1,4 @@
-import test_tabs { css, wait }
+import test_tabs { css, role, wait }
 import ./playing { color_of, open_fair, point_to, soap_percent, start_ride }
 
 with test_tabs
@@ -22,6 +22,33 @@ test "a child can be rescued with the keyboard alone" {
   tab.press("space")
   wait(2s)
   expect tab.texts(css(".mood"))[3] == "Cozy"
+}
+
+test "Space says why it does nothing before the player has aimed" {
+  set_time_limit(120s)
+  tab = open_fair()
+  tab.press_in("Morning paddle", "enter")
+  tab.press("space")
+  expect tab.texts(role(:status)) == ["Aim with the arrow keys first."] and soap_percent(tab) == 100
+}
+
+test "an arrow aims even if it's let go before the next frame" {
+  set_time_limit(120s)
+  tab = open_fair()
+  tab.press_in("Morning paddle", "enter")
+  tab.press("right")
+  tab.press("space")
+  expect soap_percent(tab) == 86
+}
+
+test "N and then Space blows a bubble, even if Mute had the focus" {
+  set_time_limit(120s)
+  tab = start_ride(:morning)
+  wait(1.5s)
+  tab.click("Mute")
+  tab.press("n")
+  tab.press("space")
+  expect soap_percent(tab) == 86 and tab.attribute("Mute", "aria-pressed") == "true"
 }
 
 test "the arrows move the aim while they're held, and stop when the pool loses the focus" {
