@@ -51,6 +51,19 @@ test "N and then Space blows a bubble, even if Mute had the focus" {
   expect soap_percent(tab) == 86 and tab.attribute("Mute", "aria-pressed") == "true"
 }
 
+test "Space uses the tool after any key that aims, and N works whatever has the focus" {
+  set_time_limit(240s)
+  on_pool = ["n", "left", "right", "up", "down"].map(key => ("The pool", key))
+  elsewhere = ["Mute", "Pause", "Blow", "Pop", "Rewet"].map(control => (control, "n"))
+  (control, key) = each(on_pool + elsewhere)
+  tab = start_ride(:morning)
+  wait(1.25s)
+  tab.focus(control)
+  tab.press(key)
+  tab.press("space")
+  expect soap_percent(tab) == 86
+}
+
 test "the arrows move the aim while they're held, and stop when the pool loses the focus" {
   set_time_limit(120s)
   tab = start_ride(:morning)
