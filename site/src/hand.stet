@@ -30,8 +30,12 @@ pub fn aim_at(point: Vector?) { @aim = point }
 pub fn press() {
   claim game.pop.calls.size <= 1
 
-  at = @aim else return
   if @is_pressing or not game.is_running { return }
+  at = @aim else {
+    explain(:no_aim)
+    return
+  }
+
   @is_pressing = true
   @refusal = none
   use_tool(at) catch reason { explain(reason) }

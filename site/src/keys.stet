@@ -1,7 +1,7 @@
 // The keyboard. Shortcuts work anywhere, and the arrows and Space work while the pool has the
 // focus.
 import widgets/shortcuts { Command, Listener }
-import ./foam/motion { pool_radius }
+import ./foam/motion { pool_radius, tick_seconds }
 import ./game
 import ./hand { Tool }
 import ./sound
@@ -36,10 +36,16 @@ pub fn hear_shortcut(event: KeyEvent) {
   if game.phase != :riding { return }
   match @listener.press(event, commands) else return {
     :choose(tool) => hand.choose(tool)
-    :aim_at_child => if game.ride.least_comfortable() is some(child) { hand.aim_at(child.at) }
+    :aim_at_child => aim_at_child()
     :mute => if not event.repeat { sound.toggle() }
     :pause => if not event.repeat { game.pause() }
   }
+}
+
+// The pool takes the focus, so that Space uses the tool there.
+fn aim_at_child() {
+  if game.ride.least_comfortable() is some(child) { hand.aim_at(child.at) }
+  Window.focus("pool")
 }
 
 pub fn key_down(event: KeyEvent) {
@@ -48,6 +54,9 @@ pub fn key_down(event: KeyEvent) {
     if not event.repeat { hand.press() }
   } else if arrow_direction(event.key) is not none {
     @held_arrows.add(event.key)
+
+    // The key may be let go before the next frame.
+    if not event.repeat { move_aim(tick_seconds) }
   } else {
     return
   }

@@ -30,6 +30,7 @@ pub table Refusal | advice: Str {
   pool_full       | "The pool is full. Pop an outer wall to make room."
   last_two        | "The last two bubbles hold each other up, and can't be popped."
   no_wall         | "Aim at a wall to pop it."
+  no_aim          | "Aim with the arrow keys first."
 }
 
 pub type Event = jumped(Child) | left(Child) | burst(Film)
