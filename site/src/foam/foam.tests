@@ -9,6 +9,13 @@ fn with_a_third_bubble() -> Foam {
   foam
 }
 
+// The same foam, but for the area that one cell is measured to have.
+pub fn with_area(foam: Foam, cell: Int, area: F64) -> Foam {
+  var changed = copy foam
+  changed.cells[cell].area = area
+  changed
+}
+
 test "a double bubble is two half circles" {
   foam = Foam.double_bubble(100.0)
   expect_sound(foam)

@@ -42,6 +42,10 @@ pub spec fn Net.borders(self, space: Space) -> Bool {
 // A thread has the same space on both sides. It holds two parts of the foam together.
 pub fn Net.is_thread(self, end: End) -> Bool { @left_of(end) == @right_of(end) }
 
+pub fn Net.share_a_wall(self, one: Space, other: Space) -> Bool {
+  @knots.spaces.any((end, space) => space == one and @knots.spaces.get(-end) == other)
+}
+
 // A loop starts and finishes at one junction.
 pub fn Net.is_loop(self, end: End) -> Bool { @next(end) == -end or @next(-end) == end }
 

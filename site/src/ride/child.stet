@@ -7,6 +7,7 @@ import ../foam/motion { pool_radius, ticks_a_second }
 import ../vector { Vector }
 import ./plan { Plan }
 import ./turn { Mood, Turn, mood_in }
+import ./wish { Wish, WishTime, ribbon_ticks, wish_at }
 
 const names: List<Text> = [
   "Ada", "Bo", "Cleo", "Dev", "Effie", "Femi", "Gus", "Hana", "Ivo", "Juno", "Kofi", "Lulu", "Milo",
@@ -30,6 +31,8 @@ pub data Child {
   key name: Text,
   look: Int,
   turn: Turn,
+  wish: Wish,
+  wish_time: WishTime = 0,
   stage: Stage = :queuing,
   since: Int = 0,
   at: Vector = Vector {},
@@ -37,6 +40,12 @@ pub data Child {
 }
 
 pub fn Child.is_waiting(self) -> Bool { @stage is :queuing | :leaping }
+
+pub fn Child.has_ribbon(self) -> Bool {
+  claim result == (@wish_time >= 8 * ticks_a_second)
+
+  @wish_time == ribbon_ticks
+}
 
 pub fn new_queue(edit rng: Rng, plan: Plan) -> List<Child> {
   claim every child in result { child.stage == :queuing and child.space == :outside }
@@ -49,7 +58,8 @@ pub fn new_queue(edit rng: Rng, plan: Plan) -> List<Child> {
   first_look = rng.below(1000)
   var children = List<Child>()
   for index, name in rng.sample(names, plan.children) {
-    children.push(Child { name, look: first_look + index, turn: Turn(plan.turn * ticks_a_second) })
+    turn = Turn(plan.turn * ticks_a_second)
+    children.push(Child { name, look: first_look + index, turn, wish: wish_at(index) })
   }
 
   children

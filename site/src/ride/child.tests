@@ -4,6 +4,7 @@ pub fn child_in(foam: Foam, cell: Int) -> Child {
     name: "Ada",
     look: 0,
     turn: Turn(60),
+    wish: :six_sides,
     stage: :riding,
     at: foam.cells[cell].center,
     space: :cell(cell),

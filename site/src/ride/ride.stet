@@ -14,6 +14,7 @@ import ./soap { Soap }
 import ./turn { Mood, Turn }
 import ./vents
 import ./wear
+import ./wish { pass_wish_time }
 
 const first_cells = 24
 const first_area = 8000.0
@@ -78,6 +79,7 @@ pub fn Ride.new(plan: Plan, seed: Int) -> Ride {
 pub fn Ride.is_over(self) -> Bool { @children.all(child => child.stage == :done) }
 pub fn Ride.waiting(self) -> Int { @children.count(child => child.is_waiting()) }
 pub fn Ride.stars(self) -> Int { @children.sum(child => child.turn.stars()) }
+pub fn Ride.ribbons(self) -> Int { @children.count(child => child.has_ribbon()) }
 
 pub fn Ride.at_stage(self, stage: Stage) -> List<Child> {
   @children.filter(child => child.stage == stage)
@@ -138,6 +140,7 @@ pub fn Ride.tick(edit self, sponge: Vector? = none) -> ignorable List<Event> {
     has_spent_tick(before, @children[index].turn, (old self).mood_of(before))
   }
 
+  pass_wish_time(edit @children, @foam)
   let_out(edit @children, @ticks, edit events)
   land(edit @children, @foam, @ticks)
   let_in(edit @children, edit @rng, @foam, @plan, @ticks, edit events)

@@ -3,6 +3,35 @@ import ./riding { expect_children_placed, riders, run }
 
 pub fn ride_that_took(plan: Plan, ticks: Int) -> Ride { Ride { ..Ride(plan, 1), ticks } }
 
+// Puts a child straight into the pool.
+pub fn stand(edit ride: Ride, place: Int, at: Vector) {
+  ride.children[place] = Child { ..ride.children[place], stage: :riding, at }
+  locate(edit ride.children, ride.foam)
+}
+
+pub fn with_foam(ride: Ride, foam: Foam) -> Ride {
+  var changed = Ride { ..ride, foam }
+  locate(edit changed.children, foam)
+  changed
+}
+
+// Lets time pass, but keeps the foam, the queue and those in the pool where they are.
+pub fn hold(edit ride: Ride, ticks: Int) {
+  for _ in 0..ticks {
+    before = copy ride
+    ride.tick()
+    for place, was in before.children {
+      ride.children[place] = if was.is_waiting() {
+        was
+      } else {
+        Child { ..ride.children[place], at: was.at }
+      }
+    }
+
+    ride = with_foam(ride, before.foam)
+  }
+}
+
 test "two children jump in at once, and the rest at the ride's own pace" {
   var ride = Ride(:afternoon, 1)
   run(edit ride, 15)

@@ -7,7 +7,7 @@ import ../foam/motion { ticks_a_second }
 import ../foam/soundness { count_crossings, expect_sound, is_inside }
 import ../vector { Vector }
 import ./child { Child, count_in, mood_of }
-import ./ride { Refusal, Ride }
+import ./ride { Refusal, Ride, stand }
 import ./wear
 
 pub fn run(edit ride: Ride, seconds: Int) {
@@ -84,6 +84,48 @@ fn expect_no_slips(before: [Child], cells_before: [Int], after: Ride) {
     is_pinched = after.foam.shape.films.count((_, film) => film.distance_to(child.at) < 15.0) >= 2
     expect is_new or is_pinched or not after.foam.has(was.space)
   }
+}
+
+// A plain reading of the rules for wishes, which goes by a child's place in the queue.
+fn should_gain_wish_time(ride: Ride, place: Int) -> Bool {
+  child = ride.children[place]
+  :cell(cell) = child.space else return false
+  share = ride.foam.cells[cell].area / F64(riders(ride).count(other => other.space == child.space))
+  beside = ride.foam.walls_of(cell).map(end => ride.foam.net.right_of(end))
+  is_true = [
+    ride.children.get(place + 1)?.space == child.space,
+    ride.children.get(place - 1)?.space == child.space,
+    beside.size == 6,
+    not beside.has(:outside),
+  ]
+
+  4000.0 <= share <= 14000.0 and is_true[place % 4] and child.wish_time < 8 * 60
+}
+
+test "through a reckless ride, wish time follows a plain reading of the rules" {
+  set_time_limit(120s)
+  var gained = [0, 0, 0, 0]
+  for seed in 0..3 {
+    var ride = Ride(:evening, seed), rng = random.new(seed)
+    while not ride.is_over() {
+      if ride.ticks % 40 == 0 { meddle(edit rng, edit ride) }
+
+      // By chance, friends seldom meet and nobody is tucked in, so they're moved once.
+      if ride.ticks == 180 { stand(edit ride, 1, ride.children[0].at + Vector { x: 1.0 }) }
+      if ride.ticks == 600 { stand(edit ride, 3, Vector {}) }
+      expected = List.filled_by(20, place => {
+        Int(ride.children[place].wish_time) + if should_gain_wish_time(ride, place) { 1 } else { 0 }
+      })
+
+      ride.tick()
+      expect ride.children.map(child => Int(child.wish_time)) == expected
+    }
+
+    expect ride.ribbons() == ride.children.count(child => child.wish_time >= 8 * 60)
+    for place, child in ride.children { gained[place % 4] += child.wish_time }
+  }
+
+  expect gained.all(ticks => ticks > 0)
 }
 
 test "a reckless player can't tangle the foam, or make a child walk through a wall" {

@@ -1,0 +1,39 @@
+// What each child wishes for, and when that counts toward a ribbon.
+import ../foam/foam { Foam }
+import ../foam/motion { ticks_a_second }
+import ./child { Child, mood_of }
+
+pub const ribbon_seconds = 8
+pub const ribbon_ticks = ribbon_seconds * ticks_a_second
+
+// A friend is known by their place in the queue, which is counted from zero.
+pub type Wish = with_friend(Int) | six_sides | tucked_in
+
+// This is counted in ticks, and stops at the ribbon.
+pub type WishTime = Int where 0 <= it <= ribbon_ticks
+
+pub fn wish_at(place: Size) -> Wish {
+  match place % 4 {
+    0 => :with_friend(place + 1)
+    1 => :with_friend(place - 1)
+    2 => :six_sides
+    else => :tucked_in
+  }
+}
+
+// Whether a child is cozy with their wish true.
+pub fn is_granted(foam: Foam, children: [Child], child: Child) -> Bool {
+  :cell(cell) = child.space else return false
+  mood_of(foam, children, child) == :cozy and match child.wish {
+    :with_friend(place) => children[place].space == child.space
+    :six_sides => foam.cells[cell].sides == 6
+    :tucked_in => not foam.net.share_a_wall(child.space, :outside)
+  }
+}
+
+pub fn pass_wish_time(edit children: List<Child>, foam: Foam) {
+  granted = children.map(child => is_granted(foam, children, child))
+  for index, edit child in children {
+    if granted[index] and not child.has_ribbon() { child.wish_time += 1 }
+  }
+}

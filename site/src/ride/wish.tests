@@ -1,0 +1,119 @@
+import ../foam/foam { with_area }
+import ../vector { Vector }
+import ./ride { Ride, hold, stand, with_foam }
+
+// These are places in the queue for the Morning paddle on raft 1.
+const femi = 0
+const lulu = 1
+const juno = 2
+const wren = 3
+
+// These cells of that raft have five, six and seven sides.
+const pentagon = 19
+const hexagon = 13
+const heptagon = 11
+
+const open_water = Vector { x: 300.0 }
+
+// Some children stand in one cell, which has this area.
+fn gather(edit ride: Ride, places: [Int], cell: Int, area: F64) {
+  ride = with_foam(ride, with_area(ride.foam, cell, area))
+  for place in places { stand(edit ride, place, ride.foam.cells[cell].center) }
+}
+
+fn wish_times(ride: Ride) -> List<Int> { ride.children[..4].map(child => Int(child.wish_time)) }
+
+test "wishes go by place in the queue, and repeat in fours" {
+  children = Ride(:morning, 1).children
+  expect children.map(child => child.name) == ["Femi", "Lulu", "Juno", "Wren", "Otto", "Vik"]
+  expect children.map(child => child.wish)
+    == [:with_friend(1), :with_friend(0), :six_sides, :tucked_in, :with_friend(5), :with_friend(4)]
+  expect Ride(:evening, 2).children[16..].map(child => child.wish)
+    == [:with_friend(17), :with_friend(16), :six_sides, :tucked_in]
+}
+
+test "friends who are too tight get on with their turns, but not with their wish" {
+  var ride = Ride(:morning, 1)
+  gather(edit ride, [femi, lulu], hexagon, 7000.0)
+  hold(edit ride, 60)
+  expect ride.children[..2].map(child => child.turn.enclosed) == [60, 60]
+  expect wish_times(ride) == [0, 0, 0, 0]
+}
+
+test "friends gain wish time in a cozy cell that a third child shares" {
+  var ride = Ride(:morning, 1)
+  gather(edit ride, [femi, lulu, juno], pentagon, 15000.0)
+  hold(edit ride, 60)
+  expect wish_times(ride) == [60, 60, 0, 0]
+}
+
+test "friends gain nothing side by side in the water, or with someone else's friend" {
+  var ride = Ride(:morning, 1)
+  stand(edit ride, femi, open_water)
+  stand(edit ride, lulu, open_water + Vector { y: 40.0 })
+  hold(edit ride, 60)
+  gather(edit ride, [femi, 5], hexagon, 15000.0)
+  hold(edit ride, 60)
+  expect ride.children.all(child => child.wish_time == 0)
+}
+
+test "a wish for six sides counts at six and not at five or seven, and only while it's cozy" {
+  (cell, sides, area, gained) = each(
+    (pentagon, 5, 8000.0, 0),
+    (hexagon, 6, 8000.0, 60),
+    (heptagon, 7, 8000.0, 0),
+    (hexagon, 6, 15000.0, 0),
+  )
+  var ride = Ride(:morning, 1)
+  gather(edit ride, [juno], cell, area)
+  hold(edit ride, 60)
+  expect ride.foam.cells[cell].sides == sides and ride.children[juno].wish_time == gained
+}
+
+// A cell that has cells on every side, and a place on the outer wall of one of those.
+fn sheltered_cell(foam: Foam) -> (Int, Vector) {
+  for cell, _ in foam.cells {
+    beside = foam.walls_of(cell).map(end => foam.net.right_of(end))
+    if beside.has(:outside) { continue }
+    for end, space in foam.net.knots.spaces {
+      if beside.has(space) and foam.net.right_of(end) == :outside {
+        return (cell, foam.shape.film(end).point_at(0.5))
+      }
+    }
+  }
+
+  panic("every cell is at the edge of the raft")
+}
+
+test "a child is tucked in by cells on every side, until the water reaches one of their walls" {
+  var ride = Ride(:morning, 1)
+  stand(edit ride, wren, open_water)
+  ride.start_blowing(open_water)
+  :cell(hanging) = ride.children[wren].space else panic("the bubble is round the child")
+  expect ride.foam.shape.films.keys().any(wall => ride.foam.net.is_thread(wall))
+  gather(edit ride, [wren], hanging, 8000.0)
+  hold(edit ride, 60)
+  expect ride.children[wren].turn.cozy == 60 and ride.children[wren].wish_time == 0
+
+  (cell, outer_wall) = sheltered_cell(ride.foam)
+  gather(edit ride, [wren], cell, 8000.0)
+  hold(edit ride, 180)
+  _ = ride.pop(outer_wall)
+  hold(edit ride, 60)
+  expect ride.children[wren].turn.cozy == 300 and ride.children[wren].wish_time == 180
+}
+
+test "a ribbon comes at eight seconds, and is kept by a child who then runs out of comfort" {
+  var ride = Ride(:morning, 1)
+  gather(edit ride, [juno], hexagon, 8000.0)
+  hold(edit ride, 479)
+  expect ride.ribbons() == 0
+  hold(edit ride, 1)
+  expect ride.ribbons() == 1
+  hold(edit ride, 60)
+  stand(edit ride, juno, open_water)
+  hold(edit ride, 750)
+  child = ride.children[juno]
+  expect child.stage == :done and child.turn.stars() == 0
+  expect child.has_ribbon() and child.wish_time == 480 and ride.ribbons() == 1
+}
