@@ -35,8 +35,8 @@ test "the booth counts the children, and only counts down for those who are encl
   expect comfort == "72"
 }
 
-// On raft 1, these turns end after 26, 27, 36, 32.5, 54 and 61.55 seconds.
-const morning_stars = [1, 1, 1, 0, 3, 1]
+// On raft 1, these turns end after 26, 27, 36, 32.5, 54 and 58.9 seconds.
+const morning_stars = [1, 1, 2, 0, 3, 0]
 
 test "the booth counts those who have finished and their stars, and takes them off its list" {
   set_time_limit(180s)
@@ -49,7 +49,7 @@ test "the booth counts those who have finished and their stars, and takes them o
   expect tab.texts(css(".tally dd")) == ["1", "3", "2"]
   expect tab.texts(css(".name")) == [names[2], names[4]]
   wait(21s)
-  expect tab.texts(css(".tally dd")) == ["0", "5", "6"]
+  expect tab.texts(css(".tally dd")) == ["0", "5", "7"]
   expect tab.texts(css(".name")) == [names[5]]
 }
 
@@ -107,7 +107,7 @@ test "a better ride replaces the record for that ride alone" {
 test "a record is kept if the player leaves while the last child is floating away" {
   set_time_limit(180s)
   tab = start_ride(:morning)
-  wait(62s)
+  wait(59.5s)
   expect tab.texts(css(".tally dd")) == ["0", "6", "7"]
   tab.click("Pause")
   tab.click("Leave this ride")

@@ -16,12 +16,12 @@ fn has_tag(tab: BrowserTab, child: Child) -> Bool {
 test "each child who's uncomfortable has a tag, and the booth says the same" {
   set_time_limit(180s)
   tab = start_ride(:evening)
-  wait(44s)
-  riders = ride_after(:evening, 44).at_stage(:riding)
+  wait(81s)
+  riders = ride_after(:evening, 81).at_stage(:riding)
   expect tab.texts(css(".name")) == riders.map(child => child.name)
-  expect tab.texts(css(".mood")) == ["Too tight", "Too big", "Cozy", "Cozy", "Cozy", "Outside"]
-  expect tab.texts(css(".unhappy .mood")) == ["Too tight", "Too big", "Outside"]
-  expect riders.map(child => has_tag(tab, child)) == [true, true, false, false, false, true]
+  expect tab.texts(css(".mood")) == ["Too big", "Cozy", "Cozy", "Too big", "Too tight", "Outside"]
+  expect tab.texts(css(".unhappy .mood")) == ["Too big", "Too big", "Too tight", "Outside"]
+  expect riders.map(child => has_tag(tab, child)) == [true, false, false, true, true, true]
 }
 
 test "those who are waiting stand in a queue, in the order that they'll jump" {
@@ -45,7 +45,7 @@ test "those who have finished line up in that order, each with their own stars" 
     stars_at(tab, boardwalk(-1.3 - F64(place)) + Vector { y: 16.0 * 0.95 }, 5.5 * 0.95)
   })
 
-  expect stars == [1, 1, 0, 1, 3, 0]
+  expect stars == [1, 1, 0, 2, 3, 0]
 }
 
 test "a child's turn doesn't start while they're still in the air" {

@@ -16,11 +16,11 @@ test "the portrait shows each child in a cell, with their own clothes, face and 
   tab.click("Morning paddle")
   wait(70s)
 
-  // The last child leaves after 61.55 seconds, and the portrait is taken two seconds later.
-  var ride = ride_after(:morning, 63)
-  for _ in 0..33 { ride.tick() }
+  // The last child leaves after 58.9 seconds, and the portrait is taken two seconds later.
+  var ride = ride_after(:morning, 60)
+  for _ in 0..54 { ride.tick() }
   var portrait = Portrait(ride)
-  for _ in 33..7 * 60 { portrait.tick() }
+  for _ in 54..10 * 60 { portrait.tick() }
   var stars = List<Int>(), mouths = List<Text>()
   for sitter in portrait.sitters {
     cell = portrait.foam.cells[sitter.cell]
@@ -32,8 +32,8 @@ test "the portrait shows each child in a cell, with their own clothes, face and 
     stars.push(stars_at(tab, center + Vector { y: 12.0 * size }, 3.6 * size, shimmer: shimmer))
   }
 
-  expect stars == [1, 1, 1, 0, 3, 1]
-  expect mouths == ["smile", "smile", "smile", "frown", "open", "smile"]
+  expect stars == [1, 1, 2, 0, 3, 0]
+  expect mouths == ["smile", "smile", "open", "frown", "open", "frown"]
 
   // A claim gives the caption's words, and this sees that they aren't covered or out of the frame.
   expect List

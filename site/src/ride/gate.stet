@@ -5,7 +5,7 @@ import ../foam/foam { Foam }
 import ../foam/motion { pool_radius }
 import ../vector { Vector }
 import ./child { Child, count_in }
-import ./turn { least_room, most_room }
+import ./turn { least_room, mood_in, most_room }
 
 // The gate is at the bottom of the picture.
 pub const gate_angle = pi / 2.0
@@ -14,8 +14,12 @@ pub const gate_angle = pi / 2.0
 pub const leap_ticks = 33
 
 // Every fourth child is too eager to aim, and lands in the water. So does one who finds no cell
-// free.
+// free. The second of two friends tries for a cell beside the first's.
 pub fn landing_place(edit rng: Rng, foam: Foam, children: [Child], index: Int) -> Vector {
+  if index % 4 == 1 and place_beside(foam, children, children[index - 1]) is some(place) {
+    return place
+  }
+
   if index % 4 != 3 and rng.choice(free_places(foam, children)) is some(place) { return place }
   open_water(foam, children)
 }
@@ -23,9 +27,34 @@ pub fn landing_place(edit rng: Rng, foam: Foam, children: [Child], index: Int) -
 // The middle of each empty cell that would be cozy.
 fn free_places(foam: Foam, children: [Child]) -> List<Vector> {
   foam.cells.filter_map((id, cell) => {
-    is_free = count_in(children, id) == 0 and foam.space_at(cell.center) == :cell(id)
-    if is_free and least_room * 1.2 < cell.area < most_room * 0.9 { cell.center } else { none }
+    if is_free(foam, children, id) and will_stay_cozy(cell.area) { cell.center } else { none }
   })
+}
+
+fn is_free(foam: Foam, children: [Child], cell: Int) -> Bool {
+  count_in(children, cell) == 0 and foam.space_at(foam.cells[cell].center) == :cell(cell)
+}
+
+fn will_stay_cozy(area: F64) -> Bool { least_room * 1.2 < area < most_room * 0.9 }
+
+// The middle of a free cozy cell that shares a wall with a friend's. It's best if that will stay
+// cozy, and then if the wall is long, since a short one may close up during the leap.
+fn place_beside(foam: Foam, children: [Child], friend: Child) -> Vector? {
+  :cell(home) = friend.space else return none
+  neighbors = foam.walls_of(home).filter_map(end => {
+    :cell(id) = foam.net.right_of(end) else return none
+    cell = foam.cells[id]
+    is_cozy = mood_in(:cell(id), cell.area) == :cozy
+    if is_cozy and is_free(foam, children, id) {
+      (cell, foam.shape.film(end).length())
+    } else {
+      none
+    }
+  })
+
+  (best, _) =
+    try neighbors.max_by(((cell, wall_length)) => (will_stay_cozy(cell.area), wall_length))
+  best.center
 }
 
 // The place along the rim that's furthest from walls and children, with a liking for the gate.

@@ -143,7 +143,8 @@ test "holding on makes a larger bubble for more soap, but never one that's too r
 test "a bubble that's popped while it's being blown takes no more soap" {
   var ride = with_a_child_outside()
   ride.start_blowing(ride.children[3].at)
-  ring = ride.foam.walls_of(ride.puffs[0].cell)[0]
+  :cell(bubble) = ride.children[3].space else panic("the bubble is round the child")
+  ring = ride.foam.walls_of(bubble)[0]
   _ = ride.pop(ride.foam.shape.film(ring).point_at(0.5))
   run(edit ride, 1)
   expect ride.children[3].space == :outside and ride.soap.drops == 6000 - 800 + 240

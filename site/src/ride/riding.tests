@@ -16,6 +16,15 @@ pub fn run(edit ride: Ride, seconds: Int) {
 
 pub fn riders(ride: Ride) -> List<Child> { ride.children.filter(child => child.stage == :riding) }
 
+// The middle of the longest wall that parts two children, who are given by their places.
+pub fn wall_between(ride: Ride, one: Int, other: Int) -> Vector? {
+  :cell(cell) = ride.children[one].space else return none
+  films = ride.foam.walls_of(cell)
+    .filter(end => ride.foam.net.right_of(end) == ride.children[other].space)
+    .map(end => ride.foam.shape.film(end))
+  films.max_by(film => film.length())?.point_at(0.5)
+}
+
 // Each riding child is inside the outline of their own cell, and of no other.
 pub fn expect_children_placed(ride: Ride) {
   for child in riders(ride) {

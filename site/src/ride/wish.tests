@@ -1,6 +1,7 @@
 import ../foam/foam { with_area }
 import ../vector { Vector }
 import ./ride { Ride, hold, stand, with_foam }
+import ./riding { run, wall_between }
 
 // These are places in the queue for the Morning paddle on raft 1.
 const femi = 0
@@ -30,6 +31,29 @@ test "wishes go by place in the queue, and repeat in fours" {
     == [:with_friend(1), :with_friend(0), :six_sides, :tucked_in, :with_friend(5), :with_friend(4)]
   expect Ride(:evening, 2).children[16..].map(child => child.wish)
     == [:with_friend(17), :with_friend(16), :six_sides, :tucked_in]
+}
+
+fn pop_between_friends(edit ride: Ride) {
+  _ = ride.pop(wall_between(ride, femi, lulu) else panic("the friends aren't neighbors"))
+  expect ride.children[femi].space == ride.children[lulu].space
+  expect ride.children[femi].space != :outside
+}
+
+test "friends land side by side, keep their wish time while they're parted, and win together" {
+  var ride = Ride(:morning, 1)
+  run(edit ride, 2)
+  pop_between_friends(edit ride)
+  run(edit ride, 5)
+  expect wish_times(ride)[..2] == [300, 300]
+  ride.start_blowing(ride.children[lulu].at)
+  ride.stop_blowing()
+  run(edit ride, 4)
+  expect wish_times(ride)[..2] == [300, 300]
+  pop_between_friends(edit ride)
+  for _ in 0..179 { ride.tick() }
+  expect wish_times(ride)[..2] == [479, 479] and ride.ribbons() == 0
+  ride.tick()
+  expect ride.children[..2].all(child => child.has_ribbon()) and ride.ribbons() == 2
 }
 
 test "friends who are too tight get on with their turns, but not with their wish" {
