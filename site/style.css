@@ -189,13 +189,15 @@ body { margin: 0; background: var(--night) }
 
 .choices { display: grid; grid-template-columns: 1fr 1fr; gap: 0.5rem }
 .choices .primary, .choices .whole { grid-column: span 2 }
-.verdicts { display: grid; grid-template-columns: 1fr 1fr; gap: 0.25rem 0.5rem }
+.verdicts { display: grid; gap: 0.3rem }
+.verdicts p { grid-column: span 2 }
 
 .verdicts li {
-  display: flex;
-  justify-content: space-between;
+  display: grid;
+  grid-template-columns: 1fr auto;
   align-items: baseline;
-  padding: 0.25rem 0.6rem;
+  margin: 0;
+  padding: 0.35rem 0.6rem;
   border-radius: 8px;
   background: var(--panel);
   font-size: 0.875rem;

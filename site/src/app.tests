@@ -64,6 +64,14 @@ test "a ride ends with a portrait and each child's stars, and the next one start
   verdicts = ["left early", "★", "★★", "★★★"]
   expect tab.texts(css(".verdicts span"))
     == ride.children.map(child => Text(verdicts[child.turn.stars()]))
+  expect tab.texts(css(".reason")) == [
+    "55% cozy · Longest trouble: Too tight",
+    "69% cozy · Longest trouble: Too big",
+    "73% cozy · Longest trouble: Too big",
+    "0% cozy · Longest trouble: Outside",
+    "94% cozy · Longest trouble: Too tight",
+    "36% cozy · Longest trouble: Outside",
+  ]
 
   // The portrait covers the corners of the canvas, which the pool leaves bare.
   expect tab.is_visible("The group portrait") and color_of(tab, corner).a == 255

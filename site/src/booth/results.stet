@@ -49,6 +49,11 @@ view SaveButton() {
 
 view Verdict(child: Child) {
   live stars = child.turn.stars()
+  live trouble = if child.turn.longest_trouble() is some(mood) {
+    "Longest trouble: {mood.label}"
+  } else {
+    "No trouble"
+  }
 
   <li>
     <strong>{child.name}</strong>
@@ -59,5 +64,6 @@ view Verdict(child: Child) {
         {"★".repeat(@stars)}
       </span>
     }
+    <p class="reason muted">"{child.turn.cozy_percent()}% cozy · {@trouble}"</p>
   </li>
 }

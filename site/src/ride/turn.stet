@@ -33,9 +33,12 @@ pub type Turn {
   pub readonly enclosed: Int = 0,
   pub readonly outside: Int = 0,
   pub readonly cozy: Int = 0,
+  pub readonly squeezed: Int = 0,
+  pub readonly lost: Int = 0,
   pub readonly comfort: Int = full_comfort,
 }
   claim 0 <= @cozy <= @enclosed <= @length and @outside >= 0 and @length > 0
+  claim @squeezed >= 0 and @lost >= 0 and @cozy + @squeezed + @lost == @enclosed
   claim 0 <= @comfort <= full_comfort
 
 pub fn Turn.new(length: Int) -> Turn {
@@ -63,11 +66,17 @@ pub fn Turn.pass_tick(edit self, mood: Mood) {
   claim @outside == old @outside + if mood == :soaked { 1 } else { 0 }
   claim @cozy == old @cozy + if mood == :cozy { 1 } else { 0 }
 
+  // These tell which trouble took longest.
+  claim @squeezed == old @squeezed + if mood == :squeezed { 1 } else { 0 }
+  claim @lost == old @lost + if mood == :lost { 1 } else { 0 }
+
   // A cozy child never loses comfort, and nobody can be left outside for ever.
   claim if mood == :cozy { @comfort >= old @comfort } else { @comfort < old @comfort }
 
   if mood == :soaked { @outside += 1 } else { @enclosed += 1 }
   if mood == :cozy { @cozy += 1 }
+  if mood == :squeezed { @squeezed += 1 }
+  if mood == :lost { @lost += 1 }
   @comfort = (@comfort + mood.comfort_a_tick).clamp(0, full_comfort)
 }
 
@@ -80,4 +89,32 @@ pub fn Turn.stars(self) -> Stars {
   if not @is_complete() { return 0 }
   spent = @enclosed + @outside
   if @cozy * 10 >= spent * 9 { 3 } else if @cozy * 10 >= spent * 7 { 2 } else { 1 }
+}
+
+// The share of their time in the pool that was cozy, rounded down.
+pub fn Turn.cozy_percent(self) -> Int {
+  require @enclosed + @outside > 0
+  claim result * (@enclosed + @outside) <= 100 * @cozy < (result + 1) * (@enclosed + @outside)
+
+  // It never seems to call for more stars or fewer than a whole turn was given.
+  claim if @is_complete() {
+    (result >= 70) == (@stars() >= 2) and (result >= 90) == (@stars() == 3)
+  }
+
+  100 * @cozy / (@enclosed + @outside)
+}
+
+// The trouble that took longest. A tie goes to being outside, and then to being too tight.
+pub fn Turn.longest_trouble(self) -> Mood? {
+  claim match result {
+    none => @cozy == @enclosed + @outside
+    some(:soaked) => @outside > 0 and @outside >= @squeezed and @outside >= @lost
+    some(:squeezed) => @squeezed > @outside and @squeezed >= @lost
+    some(:lost) => @lost > @outside and @lost > @squeezed
+    some(:cozy) => false
+  }
+
+  longest = max(@outside, max(@squeezed, @lost))
+  if longest == 0 { return none }
+  if @outside == longest { :soaked } else if @squeezed == longest { :squeezed } else { :lost }
 }

@@ -36,3 +36,21 @@ test "comfort comes back, but no further than full" {
   expect turn_of(1000, [(:squeezed, 100), (:cozy, 20)]).comfort == 2800
   expect turn_of(1000, [(:squeezed, 100), (:cozy, 200)]).comfort == full_comfort
 }
+
+// A Morning paddle, with its spells given in seconds.
+fn verdict_on(spells: [(Mood, Int)]) -> (Int, Int, Mood?) {
+  turn = turn_of(25 * 60, spells.map(((mood, seconds)) => (mood, seconds * 60)))
+  (turn.stars(), turn.cozy_percent(), turn.longest_trouble())
+}
+
+test "stars are explained by the cozy percentage, rounded down, and the longest trouble" {
+  expect verdict_on([(:soaked, 5), (:squeezed, 4), (:cozy, 21)]) == (2, 70, some(:soaked))
+  expect verdict_on([(:soaked, 3), (:lost, 3), (:cozy, 22)]) == (2, 78, some(:soaked))
+  expect verdict_on([(:cozy, 25)]) == (3, 100, none)
+}
+
+test "a trouble's spells add up, and a tie goes to Outside, then Too tight, then Too big" {
+  expect verdict_on([(:lost, 2), (:squeezed, 2), (:soaked, 2)]).2 == :soaked
+  expect verdict_on([(:lost, 2), (:squeezed, 2), (:soaked, 1)]).2 == :squeezed
+  expect verdict_on([(:lost, 2), (:squeezed, 3), (:lost, 2)]).2 == :lost
+}
