@@ -11,6 +11,7 @@
   --cream: #fff4dc;
   --mint: #7ee8c7;
   --alarm: #ff8593;
+  --ribbon: #8fc1ff;
   --quiet: #b9b1dc;
 }
 
@@ -85,11 +86,13 @@ body { margin: 0; background: var(--night) }
 .booth ul { padding: 0; list-style: none }
 .booth > p { font-size: 0.95rem; line-height: 1.5 }
 .booth > p strong, .stars { color: var(--gold) }
+.ribbons { color: var(--ribbon) }
 .booth .muted { color: var(--quiet); font-size: 0.875rem }
 .booth h1 { font-size: 1.35rem }
 
 .marquee h1 { font-size: 2.6rem; line-height: 1.02 }
 .marquee h1.stars { font-size: 2.2rem }
+.marquee .ribbons { font: 700 1.5rem / 1.4 var(--font-heading) }
 
 .booth .eyebrow, .tally dt, .roster h2 {
   color: var(--quiet);
@@ -139,7 +142,7 @@ body { margin: 0; background: var(--night) }
   text-align: center;
 }
 
-.tally { display: grid; grid-template-columns: repeat(3, 1fr) }
+.tally { display: flex; justify-content: space-between; gap: 0.5rem }
 .tally dd { margin: 0; font: 700 1.5rem / 1.1 var(--font-heading); font-variant-numeric: lining-nums }
 
 .tools { display: grid; grid-template-columns: repeat(3, 1fr); gap: 0.5rem }
@@ -176,11 +179,20 @@ body { margin: 0; background: var(--night) }
 .roster h2 { letter-spacing: 0.03em; white-space: nowrap }
 .roster h2 :first-child { grid-column: span 2 }
 .roster h2 :last-child, .seconds { text-align: end; font-variant-numeric: tabular-nums }
-.roster p { padding: 0.4rem 0.6rem }
-.roster li { height: 1.9rem; margin-top: 0.2rem; border-radius: 8px; background: var(--panel); font-size: 0.875rem }
+.roster > p { padding: 0.4rem 0.6rem }
+.roster li { row-gap: 0; margin-top: 0.2rem; padding-block: 0.2rem; line-height: 1.35; border-radius: 8px; background: var(--panel); font-size: 0.875rem }
 .roster li { --fill: var(--mint) }
 .roster li.unhappy { --fill: var(--alarm); background: #4d1d40 }
 .mood { color: var(--fill) }
+
+.wish { grid-column: 1 / -1; display: flex; align-items: center; gap: 0.35rem; color: var(--quiet) }
+.wish .words { margin-inline-end: auto }
+.wish .reached { font-variant-numeric: tabular-nums }
+.wish.counting { color: var(--cream); font-weight: 700 }
+.wish.won { color: var(--ribbon) }
+.roster .missed .words { text-decoration: line-through }
+.sign { display: inline-flex }
+.sign .filled { fill: currentColor }
 
 .booth progress { width: 100%; height: 0.5rem; appearance: none; border: 0; border-radius: 1rem; overflow: hidden; background: #0007 }
 .booth progress::-webkit-progress-bar { height: 100%; background: none }
@@ -237,5 +249,6 @@ dialog.help { width: min(46rem, 100vw - 1.5rem); max-width: none; color: var(--c
   .booth { padding: 2.4rem 1rem 1rem; gap: 0.7rem }
   .marquee h1 { font-size: 1.9rem }
   .tools button { padding: 0.4rem 0 0.3rem }
-  .tally div { display: flex; align-items: baseline; gap: 0.5rem }
+  .tally div { display: flex; align-items: baseline; gap: 0.3rem }
+  .booth .tally dt { letter-spacing: 0; text-transform: none; font-size: 0.8rem }
 }

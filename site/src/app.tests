@@ -21,11 +21,11 @@ test "the booth counts the children, and only counts down for those who are encl
   set_time_limit(120s)
   tab = start_ride(:evening)
   expect tab.is_visible("Nobody is in the pool just now.")
-  expect tab.texts(css(".tally dd")) == ["20", "0", "0"]
+  expect tab.texts(css(".tally dd")) == ["20", "0", "0", "0"]
 
   // The children land after 1, 2, 6 and 10 seconds, and the fourth lands in the water.
   wait(13.5s)
-  expect tab.texts(css(".tally dd")) == ["16", "0", "0"]
+  expect tab.texts(css(".tally dd")) == ["16", "0", "0", "0"]
   expect tab.texts(css(".name")) == ride_after(:evening, 0).children[..4].map(child => child.name)
   expect tab.texts(css(".seconds")) == ["23 s", "24 s", "28 s", "35 s"]
   expect tab.texts(css(".mood"))[3] == "Outside"
@@ -45,11 +45,11 @@ test "the booth counts those who have finished and their stars, and takes them o
 
   // A child who left early has finished too.
   wait(34s)
-  expect tab.texts(css(".tally dt")) == ["Waiting", "Finished", "Stars"]
-  expect tab.texts(css(".tally dd")) == ["1", "3", "2"]
+  expect tab.texts(css(".tally dt")) == ["Waiting", "Finished", "Stars", "Ribbons"]
+  expect tab.texts(css(".tally dd")) == ["1", "3", "2", "0"]
   expect tab.texts(css(".name")) == [names[2], names[4]]
   wait(21s)
-  expect tab.texts(css(".tally dd")) == ["0", "5", "7"]
+  expect tab.texts(css(".tally dd")) == ["0", "5", "7", "0"]
   expect tab.texts(css(".name")) == [names[5]]
 }
 
@@ -62,7 +62,7 @@ test "a ride ends with a portrait and each child's stars, and the next one start
   expect tab.texts(css("h1")) == ["7 of 18 stars"]
   expect tab.texts(css(".verdicts strong")) == ride.children.map(child => child.name)
   verdicts = ["left early", "★", "★★", "★★★"]
-  expect tab.texts(css(".verdicts span"))
+  expect tab.texts(css(".verdicts li > span"))
     == ride.children.map(child => Text(verdicts[child.turn.stars()]))
   expect tab.texts(css(".reason")) == [
     "55% cozy · Longest trouble: Too tight",
@@ -80,7 +80,7 @@ test "a ride ends with a portrait and each child's stars, and the next one start
   picture = tab.downloads()[0]
   expect picture.name == "children-in-the-foam.png" and picture.body.be32(16) == 1600
   tab.click("Next: Afternoon rush")
-  expect tab.texts(css(".tally dd")) == ["12", "0", "0"]
+  expect tab.texts(css(".tally dd")) == ["12", "0", "0", "0"]
   wait(250ms)
   expect color_of(tab, corner).a == 0
   tab.reload()
@@ -116,7 +116,7 @@ test "a record is kept if the player leaves while the last child is floating awa
   set_time_limit(180s)
   tab = start_ride(:morning)
   wait(59.5s)
-  expect tab.texts(css(".tally dd")) == ["0", "6", "7"]
+  expect tab.texts(css(".tally dd")) == ["0", "6", "7", "0"]
   tab.click("Pause")
   tab.click("Leave this ride")
   expect tab.texts(css(".best")) == ["★ 7/18"]

@@ -133,7 +133,7 @@ test "a ride that's left in the middle leaves nothing behind" {
   expect not tab.is_visible("Leave this ride")
   tab.press("escape")
   tab.click("Morning paddle")
-  expect tab.texts(css(".tally dd")) == ["6", "0", "0"] and soap_percent(tab) == 100
+  expect tab.texts(css(".tally dd")) == ["6", "0", "0", "0"] and soap_percent(tab) == 100
 }
 
 test "the sound can be muted by key or by button, and that's remembered" {

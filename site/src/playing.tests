@@ -1,9 +1,9 @@
 // What the page tests share. Each opens raft 1, so that it can work out the same ride by itself.
-import test_tabs { BrowserTab, TestColor, css, open_tab }
+import test_tabs { BrowserTab, TestColor, css, open_tab, wait }
 import ./draw/shapes { gold }
 import ./ride/plan { Plan }
 import ./ride/ride { Ride }
-import ./ride/riding { run }
+import ./ride/riding { run, wall_between }
 import ./vector { Vector }
 
 // Four frames a second is the least at which the ride keeps up with the clock.
@@ -23,6 +23,19 @@ pub fn start_ride(plan: Plan) -> BrowserTab {
 pub fn ride_after(plan: Plan, seconds: Int) -> Ride {
   var ride = Ride(plan, 1)
   run(edit ride, seconds)
+  ride
+}
+
+// Pops the wall between the first two children as the second lands, two seconds into a Morning
+// paddle. Returns the ride that the page should then be showing.
+pub fn unite_friends(tab: BrowserTab) -> Ride {
+  tab.click("Pop")
+  wait(2s)
+  var ride = ride_after(:morning, 2)
+  wall = wall_between(ride, 0, 1) else panic("the friends aren't neighbors")
+  click_at(tab, wall)
+  tab.hover("Pop")
+  _ = ride.pop(wall)
   ride
 }
 

@@ -4,6 +4,7 @@ import ../game
 import ../keepsake { save_portrait }
 import ../records
 import ../ride/child { Child }
+import ./wishes { WishLine }
 
 pub view Results() {
   live plan = game.ride.plan
@@ -11,6 +12,7 @@ pub view Results() {
   <header class="marquee">
     <p class="eyebrow">{@plan.title}</p>
     <h1 class="stars">"{game.ride.stars()} of {@plan.most_stars()} stars"</h1>
+    <p class="ribbons">"{game.ride.ribbons()} of {@plan.children} ribbons"</p>
   </header>
   if records.best_on(@plan) is some(best) {
     <p class="best">"Your best on this ride is {best}."</p>
@@ -26,7 +28,7 @@ pub view Results() {
     <button on.click={game.show_welcome()}>"All rides"</button>
     <SaveButton/>
   </div>
-  <ul class="verdicts" aria-label="Each child's stars">
+  <ul class="verdicts" aria-label="Each child's stars and wish">
     for child in game.ride.children { <Verdict child={child}/> }
   </ul>
 }
@@ -65,5 +67,6 @@ view Verdict(child: Child) {
       </span>
     }
     <p class="reason muted">"{child.turn.cozy_percent()}% cozy · {@trouble}"</p>
+    <WishLine child={child}/>
   </li>
 }

@@ -5,6 +5,7 @@ import ../ride/child { Child }
 import ../ride/turn { Mood, full_comfort }
 import ../sound
 import ./toolbox { Toolbox }
+import ./wishes { WishLine }
 
 pub view Riding() {
   <header class="row">
@@ -25,6 +26,7 @@ pub view Riding() {
     <div><dt>"Waiting"</dt><dd>{game.ride.waiting()}</dd></div>
     <div><dt>"Finished"</dt><dd>{game.ride.at_stage(:done).size}</dd></div>
     <div><dt>"Stars"</dt><dd class="stars">{game.ride.stars()}</dd></div>
+    <div><dt>"Ribbons"</dt><dd class="ribbons">{game.ride.ribbons()}</dd></div>
   </dl>
   <Toolbox/>
   <Roster/>
@@ -52,5 +54,6 @@ view Rider(child: Child, mood: Mood) {
       value={(child.turn.comfort * 100).ceil_div(full_comfort)}
     ></progress>
     <span class="seconds">"{child.turn.seconds_left()} s"</span>
+    <WishLine child={child}/>
   </li>
 }

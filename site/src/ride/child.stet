@@ -47,6 +47,12 @@ pub fn Child.has_ribbon(self) -> Bool {
   @wish_time == ribbon_ticks
 }
 
+pub fn Child.wish_seconds(self) -> Int {
+  claim result * ticks_a_second <= @wish_time < (result + 1) * ticks_a_second
+
+  @wish_time / ticks_a_second
+}
+
 pub fn new_queue(edit rng: Rng, plan: Plan) -> List<Child> {
   claim every child in result { child.stage == :queuing and child.space == :outside }
   claim every child in result {

@@ -14,7 +14,7 @@ import ./soap { Soap }
 import ./turn { Mood, Turn }
 import ./vents
 import ./wear
-import ./wish { pass_wish_time }
+import ./wish { Progress, is_granted, pass_wish_time }
 
 const first_cells = 24
 const first_area = 8000.0
@@ -86,6 +86,25 @@ pub fn Ride.at_stage(self, stage: Stage) -> List<Child> {
 }
 
 pub fn Ride.mood_of(self, child: Child) -> Mood { mood_of(@foam, @children, child) }
+
+pub fn Ride.friend_of(self, child: Child) -> read Child? {
+  :with_friend(place) = child.wish else return none
+  @children[place]
+}
+
+pub fn Ride.wish_in_words(self, child: Child) -> Text {
+  match child.wish {
+    :with_friend(place) => "With {@children[place].name}"
+    :six_sides => "Six sides"
+    :tucked_in => "Tucked in"
+  }
+}
+
+pub fn Ride.progress_of(self, child: Child) -> Progress {
+  if child.has_ribbon() { return :won }
+  if child.stage == :done or @friend_of(child)?.stage == :done { return :missed }
+  if is_granted(@foam, @children, child) { :counting } else { :idle }
+}
 
 pub fn Ride.least_comfortable(self) -> Child? {
   claim (result is none) == @children.all(child => child.stage != :riding)

@@ -12,6 +12,9 @@ pub type Wish = with_friend(Int) | six_sides | tucked_in
 // This is counted in ticks, and stops at the ribbon.
 pub type WishTime = Int where 0 <= it <= ribbon_ticks
 
+// An idle wish isn't counting now, but may yet win a ribbon. A missed one no longer can.
+pub type Progress = idle | counting | won | missed
+
 pub fn wish_at(place: Size) -> Wish {
   match place % 4 {
     0 => :with_friend(place + 1)

@@ -141,3 +141,27 @@ test "a ribbon comes at eight seconds, and is kept by a child who then runs out 
   expect child.stage == :done and child.turn.stars() == 0
   expect child.has_ribbon() and child.wish_time == 480 and ride.ribbons() == 1
 }
+
+test "a wish is idle until it's granted, counts while it is, and is then won" {
+  var ride = Ride(:morning, 1)
+  gather(edit ride, [juno], pentagon, 8000.0)
+  expect ride.progress_of(ride.children[juno]) == :idle
+  gather(edit ride, [juno], hexagon, 8000.0)
+  expect ride.progress_of(ride.children[juno]) == :counting
+  hold(edit ride, 480)
+  expect ride.progress_of(ride.children[juno]) == :won
+}
+
+test "a wish is missed if a friend leaves before the ribbon, but not if they leave with it" {
+  (ticks, seconds, progress, ribbons) =
+    each((474, 7, Progress.missed, 0), (480, 8, Progress.won, 2))
+  var ride = Ride(:morning, 1)
+  gather(edit ride, [femi], hexagon, 12000.0)
+  hold(edit ride, 25 * 60 - ticks)
+  expect ride.progress_of(ride.children[femi]) == :idle
+  gather(edit ride, [lulu], hexagon, 12000.0)
+  hold(edit ride, ticks + 60)
+  expect ride.children[..2].map(child => child.stage) == [:done, :riding]
+  expect ride.children[..2].map(child => child.wish_seconds()) == [seconds, seconds]
+  expect ride.progress_of(ride.children[lulu]) == progress and ride.ribbons() == ribbons
+}

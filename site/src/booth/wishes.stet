@@ -1,0 +1,35 @@
+// A child's wish in words, for the lists during a ride and after it.
+import icons { Icon }
+import ../draw/signs { wish_color }
+import ../game
+import ../ride/child { Child }
+import ../ride/wish { Wish, ribbon_seconds }
+
+pub view WishLine(child: Child) {
+  live progress = game.ride.progress_of(child)
+  live seconds = "{child.wish_seconds()} of {ribbon_seconds} s"
+
+  <p class="wish {@progress.name}">
+    <WishIcon wish={child.wish}/>
+    <span class="words">{game.ride.wish_in_words(child)}</span>
+    if @progress == :won { <Icon name={icons.award}/> }
+    <span class="reached">
+      match @progress {
+        :idle | :counting => "{@seconds}"
+        :won => "Ribbon · {@seconds}"
+        :missed => "Missed · {@seconds}"
+      }
+    </span>
+  </p>
+}
+
+// It's a likeness of the child's sign in the pool.
+pub view WishIcon(wish: Wish) {
+  <i class="sign" style.color={wish_color(wish)}>
+    match wish {
+      :with_friend(_) => <Icon name={icons.heart} class="filled"/>
+      :six_sides => <Icon name={icons.hexagon}/>
+      :tucked_in => <Icon name={icons.flower}/>
+    }
+  </i>
+}
