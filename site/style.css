@@ -139,8 +139,11 @@ body { margin: 0; background: var(--night) }
   height: 4.3rem;
   border-left: 2px dashed #2a164055;
   font-weight: 700;
+  line-height: 1.25;
   text-align: center;
 }
+
+.best-ribbons { display: flex; align-items: center; justify-content: center; gap: 0.1rem }
 
 .tally { display: flex; justify-content: space-between; gap: 0.5rem }
 .tally dd { margin: 0; font: 700 1.5rem / 1.1 var(--font-heading); font-variant-numeric: lining-nums }

@@ -1,5 +1,5 @@
 import test_tabs { becomes_true, css, wait }
-import ./playing { color_of, open_fair, ride_after, start_ride }
+import ./playing { color_of, open_fair, ride_after, start_ride, unite_friends }
 import ./vector { Vector }
 
 with test_tabs
@@ -94,7 +94,7 @@ test "a worse ride doesn't replace a better one's record" {
   expect tab.texts(css(".best")) == ["★ 17/18", "★ 41/60"]
   tab.click("Morning paddle")
   wait(70s)
-  expect tab.is_visible("Your best on this ride is 17.")
+  expect tab.is_visible("Your best on this ride: 17 stars and 0 ribbons")
   tab.click("All rides")
   expect tab.texts(css(".best")) == ["★ 17/18", "★ 41/60"]
 }
@@ -102,14 +102,30 @@ test "a worse ride doesn't replace a better one's record" {
 test "a better ride replaces the record for that ride alone" {
   set_time_limit(180s)
   tab = open_fair()
-  tab.store(:local, "records", `{"stars": {"morning": 6, "evening": 2}}`)
+  tab.store(:local, "records", `{"stars": {"morning": 6, "evening": 2}, "ribbons": {"morning": 4}}`)
   tab.click("Morning paddle")
   wait(65s)
-  expect tab.is_visible("Your best on this ride is 7.")
+  expect tab.is_visible("Your best on this ride: 7 stars and 4 ribbons")
   tab.click("Ride again")
   expect tab.texts(css("h1")) == ["Morning paddle"]
   tab.reload()
   expect tab.texts(css(".best")) == ["★ 7/18", "★ 2/60"]
+  expect tab.texts(css(".best-ribbons")) == ["4/6"]
+}
+
+test "a record from before wishes shows no ribbons until that ride is next finished" {
+  set_time_limit(180s)
+  tab = open_fair()
+  tab.store(:local, "records", `{"stars": {"morning": 9, "evening": 41}}`)
+  tab.reload()
+  expect tab.texts(css(".best")) == ["★ 9/18", "★ 41/60"] and tab.count(css(".best-ribbons")) == 0
+  tab.click("Morning paddle")
+  _ = unite_friends(tab)
+  wait(68s)
+  expect tab.is_visible("Your best on this ride: 9 stars and 2 ribbons")
+  tab.reload()
+  expect tab.texts(css(".best")) == ["★ 9/18", "★ 41/60"]
+  expect tab.texts(css(".best-ribbons")) == ["2/6"]
 }
 
 test "a record is kept if the player leaves while the last child is floating away" {
@@ -121,7 +137,7 @@ test "a record is kept if the player leaves while the last child is floating awa
   tab.click("Leave this ride")
   expect tab.texts(css(".best")) == ["★ 7/18"]
   tab.reload()
-  expect tab.texts(css(".best")) == ["★ 7/18"]
+  expect tab.texts(css(".best")) == ["★ 7/18"] and tab.texts(css(".best-ribbons")) == ["0/6"]
 }
 
 test "the ride behind the welcome starts again when it ends, and sets no record" {

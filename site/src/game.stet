@@ -38,9 +38,10 @@ pub var time = 0.0
 // Time that has passed, but is less than one of the ride's ticks.
 var spare_time = 0.0
 
-// From the moment that a player's ride is over, the record is at least their score.
+// From the moment that a player's ride is over, the records are at least their scores.
 tested claim if @phase != :welcome and @ride.is_over() {
-  records.best_on(@ride.plan) is some(best) and best >= @ride.stars()
+  records.most_stars_on(@ride.plan) is some(stars) and stars >= @ride.stars()
+    and records.most_ribbons_on(@ride.plan) is some(ribbons) and ribbons >= @ride.ribbons()
 }
 
 // An address such as ?raft=7 gives the same foam and children every time.
@@ -107,7 +108,7 @@ fn tick() {
 
   // The record doesn't wait for the portrait, since the player may leave before that.
   if @phase == :riding and @ride.is_over() and not was_over {
-    records.note(@ride.plan, @ride.stars())
+    records.note(@ride.plan, @ride.stars(), @ride.ribbons())
   }
 
   @dab = @dab?.after_tick()

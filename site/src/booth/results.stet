@@ -14,8 +14,13 @@ pub view Results() {
     <h1 class="stars">"{game.ride.stars()} of {@plan.most_stars()} stars"</h1>
     <p class="ribbons">"{game.ride.ribbons()} of {@plan.children} ribbons"</p>
   </header>
-  if records.best_on(@plan) is some(best) {
-    <p class="best">"Your best on this ride is {best}."</p>
+  if records.most_stars_on(@plan) is some(stars) {
+    <p class="best">
+      "Your best on this ride: {stars.with_noun("star", "stars")}"
+      if records.most_ribbons_on(@plan) is some(ribbons) {
+        " and {ribbons.with_noun("ribbon", "ribbons")}"
+      }
+    </p>
   }
   <p class="muted">
     "A whole turn earns one star. It earns two if it was 70% cozy, and three at 90%."

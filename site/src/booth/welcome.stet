@@ -1,4 +1,5 @@
 // The booth before a ride: what the game is, and the rides to choose from.
+import icons { Icon }
 import ../game
 import ../records
 import ../ride/plan { Plan }
@@ -36,8 +37,11 @@ view Ticket(plan: Plan) {
     </span>
     <span class="stub">
       "Play"
-      if records.best_on(plan) is some(best) {
+      if records.most_stars_on(plan) is some(best) {
         <small class="best">"★ {best}/{plan.most_stars()}"</small>
+      }
+      if records.most_ribbons_on(plan) is some(best) {
+        <small class="best-ribbons"><Icon name={icons.award}/>"{best}/{plan.children}"</small>
       }
     </span>
   </button>
