@@ -1,4 +1,4 @@
-import test_tabs { becomes_true, css, wait }
+import test_tabs { BrowserTab, TestColor, becomes_true, css, open_tab, wait }
 import ./playing { color_of, open_fair, ride_after, start_ride, unite_friends }
 import ./vector { Vector }
 
@@ -126,6 +126,36 @@ test "a record from before wishes shows no ribbons until that ride is next finis
   tab.reload()
   expect tab.texts(css(".best")) == ["★ 9/18", "★ 41/60"]
   expect tab.texts(css(".best-ribbons")) == ["2/6"]
+}
+
+// The pool's colors along its middle, and the booth's list.
+fn glimpse(tab: BrowserTab) -> (List<TestColor>, List<Text>) {
+  colors = List.filled_by(12, step => color_of(tab, Vector { x: F64(step) * 40.0 - 220.0 }))
+  (colors, tab.texts(css(".roster li")))
+}
+
+test "the results name the raft, and it can be ridden again though the address names none" {
+  set_time_limit(240s)
+  tab = open_tab("/")
+  tab.set_frame_rate(4)
+  tab.set_reduced_motion(true)
+  tab.click("Morning paddle")
+  wait(3s)
+  first = glimpse(tab)
+  expect becomes_true(120s, () => tab.is_visible("Same raft again"))
+  raft = (tab.texts(css(".eyebrow"))[0].strip_prefix("Morning paddle · Raft ") else "").to_int()
+    else panic("the results don't name the raft")
+  expect tab.texts(css(".verdicts strong"))
+    == Ride(:morning, raft).children.map(child => child.name)
+  tab.click("Same raft again")
+  wait(3s)
+  expect glimpse(tab) == first and tab.address() == "/"
+
+  // Ride again still takes a new raft.
+  expect becomes_true(120s, () => tab.is_visible("Ride again"))
+  tab.click("Ride again")
+  wait(3s)
+  expect glimpse(tab) != first
 }
 
 test "a record is kept if the player leaves while the last child is floating away" {

@@ -50,12 +50,13 @@ fn new_ride(plan: Plan) -> Ride {
   Ride(plan, chosen else Random.below(1_000_000_000))
 }
 
-pub fn start(plan: Plan) { begin(:riding, plan) }
-pub fn show_welcome() { begin(:welcome, :evening) }
+pub fn start(plan: Plan) { begin(:riding, new_ride(plan)) }
+pub fn replay() { begin(:riding, Ride(@ride.plan, @ride.raft)) }
+pub fn show_welcome() { begin(:welcome, new_ride(:evening)) }
 
-fn begin(phase: Phase, plan: Plan) {
+fn begin(phase: Phase, take ride: Ride) {
   @phase = phase
-  @ride = new_ride(plan)
+  @ride = ride
   @portrait = none
   @dab = none
   @is_paused = false

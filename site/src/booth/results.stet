@@ -10,7 +10,7 @@ pub view Results() {
   live plan = game.ride.plan
 
   <header class="marquee">
-    <p class="eyebrow">{@plan.title}</p>
+    <p class="eyebrow">"{@plan.title} · Raft {game.ride.raft}"</p>
     <h1 class="stars">"{game.ride.stars()} of {@plan.most_stars()} stars"</h1>
     <p class="ribbons">"{game.ride.ribbons()} of {@plan.children} ribbons"</p>
   </header>
@@ -30,6 +30,7 @@ pub view Results() {
       <button class="primary" on.click={game.start(next)}>"Next: {next.title}"</button>
     }
     <button on.click={game.start(@plan)}>"Ride again"</button>
+    <button on.click={game.replay()}>"Same raft again"</button>
     <button on.click={game.show_welcome()}>"All rides"</button>
     <SaveButton/>
   </div>
@@ -46,7 +47,7 @@ view SaveButton() {
     @has_failed = not await save_portrait(portrait, game.time)
   }
 
-  <button class="whole" on.click={await save()}>
+  <button on.click={await save()}>
     <Icon name={icons.camera}/>"Save the portrait"
   </button>
   if @has_failed {

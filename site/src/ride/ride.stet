@@ -38,6 +38,9 @@ pub type Event = jumped(Child) | left(Child) | burst(Film)
 
 pub type Ride {
   pub readonly plan: Plan,
+
+  // The raft's number decides the starting foam and the children.
+  pub readonly raft: Int,
   pub readonly foam: Foam,
   pub readonly children: List<Child>,
   pub readonly ticks: Int = 0,
@@ -61,6 +64,8 @@ pub type Ride {
     @children.size == old @children.size
       and every index, child in old @children { @children[index].turn == child.turn }
   }
+  // It can be replayed from these two, however it went.
+  claim every method { @plan == old @plan and @raft == old @raft }
   // Spaces only merge by the pin or by the passing of time.
   claim every method except [tick, pop] {
     every space: Space {
@@ -68,12 +73,14 @@ pub type Ride {
     }
   }
 
-pub fn Ride.new(plan: Plan, seed: Int) -> Ride {
-  var rng = random.new(seed)
+pub fn Ride.new(plan: Plan, raft: Int) -> Ride {
+  claim result.plan == plan and result.raft == raft
+
+  var rng = random.new(raft)
   var foam = new_raft(edit rng, first_cells, first_area)
   for wall in foam.shape.films.keys() { foam.set_wetness(wall, 0.45 + 0.55 * rng.float()) }
   children = new_queue(edit rng, plan)
-  Ride { plan, foam, children, rng }
+  Ride { plan, raft, foam, children, rng }
 }
 
 pub fn Ride.is_over(self) -> Bool { @children.all(child => child.stage == :done) }
