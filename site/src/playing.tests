@@ -62,20 +62,20 @@ pub fn color_of(tab: BrowserTab, place: Vector) -> TestColor {
 
 pub fn is_cream(color: TestColor) -> Bool { color.r > 235 and color.g > 220 and color.b > 190 }
 
-// `paint` is in hex. `shimmer` is the most light that may have been added to red, green and blue.
-pub fn is_painted(color: TestColor, paint: Str, shimmer: Int = 0) -> Bool {
+// `paint` is in hex.
+pub fn is_painted(color: TestColor, paint: Str) -> Bool {
   if color.a < 255 { return false }
   [(color.r, 1), (color.g, 3), (color.b, 5)].all(((seen, at)) => {
     plain = paint[at..at + 2].parse_digits(16) else panic("the paint isn't in hex")
-    plain - 2 <= seen <= plain + 2 + shimmer
+    plain - 2 <= seen <= plain + 2
   })
 }
 
 // How many stars of this radius are in a row round `center`. They lie half a step over when there
 // are two.
-pub fn stars_at(tab: BrowserTab, center: Vector, radius: F64, shimmer: Int = 0) -> Int {
+pub fn stars_at(tab: BrowserTab, center: Vector, radius: F64) -> Int {
   [-1.0, -0.5, 0.0, 0.5, 1.0].count(step => {
-    is_painted(color_of(tab, center + Vector { x: step * 1.9 * radius }), gold, shimmer: shimmer)
+    is_painted(color_of(tab, center + Vector { x: step * 1.9 * radius }), gold)
   })
 }
 

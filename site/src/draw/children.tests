@@ -29,7 +29,7 @@ test "those who are waiting stand in a queue, in the order that they'll jump" {
   tab = start_ride(:morning)
   wait(4s)
   for place, child in ride_after(:morning, 0).children[2..] {
-    expect has_shirt_of(tab, boardwalk(F64(place)) - Vector { y: 1.9 }, 0.95, child.look, 0)
+    expect has_shirt_of(tab, boardwalk(F64(place)) - Vector { y: 1.9 }, 0.95, child.look)
   }
 
   expect color_of(tab, boardwalk(4.0)).a == 0
@@ -57,7 +57,7 @@ test "a child's turn doesn't start while they're still in the air" {
     wait(250ms)
     for _ in 0..15 { ride.tick() }
     for child in ride.children.filter(child => child.turn.enclosed > 0) {
-      expect has_shirt_of(tab, child.at - Vector { y: 2.0 * 1.12 }, 1.12, child.look, 0)
+      expect has_shirt_of(tab, child.at - Vector { y: 2.0 * 1.12 }, 1.12, child.look)
     }
   }
 

@@ -14,7 +14,12 @@ pub fn mouth_at(tab: BrowserTab, head: Vector, size: F64) -> Text {
   }
 }
 
-pub fn has_shirt_of(tab: BrowserTab, head: Vector, size: F64, look: Int, shimmer: Int) -> Bool {
+pub fn has_shirt_of(tab: BrowserTab, head: Vector, size: F64, look: Int) -> Bool {
   color = color_of(tab, head + Vector { y: 13.5 } * size)
-  is_painted(color, shirts[look % shirts.size], shimmer: shimmer)
+  is_painted(color, shirts[look % shirts.size])
+}
+
+// This looks at the nose, which no hair or blush covers.
+pub fn has_skin_of(tab: BrowserTab, head: Vector, size: F64, look: Int) -> Bool {
+  is_painted(color_of(tab, head + Vector { y: 2.0 } * size), skins[look % skins.size])
 }

@@ -20,6 +20,9 @@ pub fn draw_portrait(pen: Pen, portrait: Portrait, time: F64) {
   claim every sitter in portrait.sitters { draw_sitter(sitter: sitter) called }
   claim draw_captions.calls.size == 1
 
+  // The shimmer goes behind the children, so that their faces keep their colors.
+  claim before draw_shimmer(_, _, _) { draw_sitter never called }
+
   pen.save()
   trace_frame(pen, half_frame)
   pen.clip()
@@ -27,8 +30,8 @@ pub fn draw_portrait(pen: Pen, portrait: Portrait, time: F64) {
   pen.translate(0, 6)
   pen.scale(room_for_raft / pool_radius, room_for_raft / pool_radius)
   draw_foam(pen, portrait.foam, time)
-  for sitter in portrait.sitters { draw_sitter(pen, portrait, sitter, time) }
   draw_shimmer(pen, portrait, time)
+  for sitter in portrait.sitters { draw_sitter(pen, portrait, sitter, time) }
   pen.restore()
   draw_captions(pen, portrait)
   draw_border(pen, time)
@@ -90,6 +93,7 @@ fn draw_shimmer(pen: Pen, portrait: Portrait, time: F64) {
     band.add_color_stop(F64(step) / 6.0, "hsl({step * 55} 100% 70% / {strength.to_fixed(2)})")
   }
 
+  pen.save()
   pen.global_composite_operation = :lighter
   pen.fill_style = band
   for sitter in portrait.sitters {
@@ -101,6 +105,8 @@ fn draw_shimmer(pen: Pen, portrait: Portrait, time: F64) {
     twinkle = max((time * 1.6 + scatter(wall) * tau).sin_full_range(), 0.0).powi(6)
     star(pen, film.start(), 18.0 * twinkle, cream, points: 4)
   }
+
+  pen.restore()
 }
 
 fn draw_captions(pen: Pen, portrait: Portrait) {

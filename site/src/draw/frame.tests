@@ -1,15 +1,12 @@
 import test_tabs { wait }
 import ../playing { color_of, is_painted, open_fair, ride_after, stars_at }
-import ./figure { has_shirt_of, mouth_at }
+import ./figure { has_shirt_of, has_skin_of, mouth_at }
 
 with test_tabs
 
 const shrink = room_for_raft / pool_radius
 
-// The band of light adds up to 24% of full brightness.
-const shimmer = 62
-
-test "the portrait shows each child in a cell, with their own clothes, face and stars" {
+test "the portrait shows each child in a cell, with their own clothes, skin, face and stars" {
   set_time_limit(180s)
   tab = open_fair()
   tab.set_reduced_motion(true)
@@ -27,9 +24,10 @@ test "the portrait shows each child in a cell, with their own clothes, face and 
     center = cell.center * shrink + Vector { y: 6.0 }
     size = cell.area.sqrt() / 62.0 * shrink
     head = center - Vector { y: 8.0 * size }
-    expect has_shirt_of(tab, head, size, sitter.child.look, shimmer)
+    expect has_shirt_of(tab, head, size, sitter.child.look)
+    expect has_skin_of(tab, head, size, sitter.child.look)
     mouths.push(mouth_at(tab, head, size))
-    stars.push(stars_at(tab, center + Vector { y: 12.0 * size }, 3.6 * size, shimmer: shimmer))
+    stars.push(stars_at(tab, center + Vector { y: 12.0 * size }, 3.6 * size))
   }
 
   expect stars == [1, 1, 2, 0, 3, 0]
