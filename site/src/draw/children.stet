@@ -172,7 +172,7 @@ fn draw_finished(pen: Pen, ride: Ride, time: F64) {
     at = child.at.mix(boardwalk(-1.3 - F64(place)), share)
     size = 0.95 + 0.8 * (share * pi).sin()
     stars = child.turn.stars()
-    draw_figure(pen, child.look, expression_after(stars), at, size, time)
+    draw_figure(pen, child.look, expression_after(stars), at, size, time, has_ribbon: child.has_ribbon())
     if share < 1.0 {
       disc(pen, at, 24.0 * size, "rgb(200 230 255 / 0.2)")
       stroke(pen, 1.5, "rgb(255 255 255 / 0.7)")

@@ -2,7 +2,7 @@
 import browser
 import math { pi }
 import ../vector { Vector }
-import ./shapes { Pen, cream, disc, oval, stroke, trace_arc, trace_lines }
+import ./shapes { Pen, cream, disc, oval, rosette, stroke, trace_arc, trace_lines }
 
 pub type Expression = content | delighted | squashed | worried | wailing | glum
 
@@ -29,7 +29,10 @@ pub fn draw_figure(
   center: Vector,
   size: F64,
   time: F64,
+  has_ribbon: Bool = false,
 ) {
+  claim rosette.calls.size == if has_ribbon { 1 } else { 0 }
+
   beat = time * 5.0 + F64(look)
   skin = skins[look % skins.size]
   hair = hairs[look % hairs.size]
@@ -45,6 +48,7 @@ pub fn draw_figure(
   disc(pen, Vector {}, 10.0, skin)
   draw_fringe(pen, hairdo, if hairdo == :cap { shirt } else { hair })
   draw_face(pen, expression, is_blinking: beat.floor_mod(19.0) < 0.6)
+  if has_ribbon { rosette(pen, Vector { x: 8.0, y: 12.5 }, 4.6) }
   pen.restore()
 }
 

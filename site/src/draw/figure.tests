@@ -1,6 +1,7 @@
 // Reads a figure back from the pool's canvas. `head` is the middle of its face.
 import test_tabs { BrowserTab }
 import ../playing { color_of, is_painted }
+import ./shapes { ribbon_blue }
 
 // A smile is lower in the middle than a frown is, and an open mouth covers both places.
 pub fn mouth_at(tab: BrowserTab, head: Vector, size: F64) -> Text {
@@ -22,4 +23,8 @@ pub fn has_shirt_of(tab: BrowserTab, head: Vector, size: F64, look: Int) -> Bool
 // This looks at the nose, which no hair or blush covers.
 pub fn has_skin_of(tab: BrowserTab, head: Vector, size: F64, look: Int) -> Bool {
   is_painted(color_of(tab, head + Vector { y: 2.0 } * size), skins[look % skins.size])
+}
+
+pub fn wears_ribbon(tab: BrowserTab, head: Vector, size: F64) -> Bool {
+  is_painted(color_of(tab, head + Vector { x: 8.0, y: 9.5 } * size), ribbon_blue)
 }

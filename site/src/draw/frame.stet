@@ -62,9 +62,10 @@ fn draw_backcloth(pen: Pen, time: F64) {
 }
 
 fn draw_sitter(pen: Pen, portrait: Portrait, sitter: Sitter, time: F64) {
-  // Each child is drawn with their own face, stars and name.
+  // Each child is drawn with their own face, stars, ribbon and name.
   spec earned = sitter.child.turn.stars()
   claim draw_figure(look: sitter.child.look, expression: expression_after(earned)) called
+  claim draw_figure(has_ribbon: sitter.child.has_ribbon()) called
   claim draw_stars(stars: earned) called
   claim write(text: sitter.child.name) called
   claim draw_figure.calls.size == 1 and draw_stars.calls.size == 1
@@ -79,6 +80,7 @@ fn draw_sitter(pen: Pen, portrait: Portrait, sitter: Sitter, time: F64) {
     cell.center - Vector { y: 6.0 * size },
     size,
     time,
+    has_ribbon: sitter.child.has_ribbon(),
   )
   draw_stars(pen, stars, cell.center + Vector { y: 12.0 * size }, 3.6 * size)
   write(pen, sitter.child.name, cell.center + Vector { y: 21.0 * size }, 5.0 + 4.5 * size, "white")
@@ -110,16 +112,18 @@ fn draw_shimmer(pen: Pen, portrait: Portrait, time: F64) {
 }
 
 fn draw_captions(pen: Pen, portrait: Portrait) {
-  spec most = 3 * portrait.plan.children
-  claim write(text: "{portrait.plan.title}  ·  {portrait.stars} of {most} stars") called
+  spec of_stars = "{portrait.stars} of {3 * portrait.plan.children} stars"
+  spec of_ribbons = "{portrait.ribbons} of {portrait.plan.children} ribbons"
+  claim write(text: "{portrait.plan.title}  ·  {of_stars}  ·  {of_ribbons}") called
 
   pen.font = "700 40px 'Cooper Black', Georgia, 'Liberation Serif', serif"
   pen.text_align = :center
   pen.text_baseline = :middle
   pen.fill_style = cream
   pen.fill_text("Children in the Foam", 0, -334)
-  score = "{portrait.plan.title}  ·  {portrait.stars} of {portrait.plan.most_stars()} stars"
-  write(pen, score, Vector { y: 342.0 }, 21.0, gold)
+  stars = "{portrait.stars} of {portrait.plan.most_stars()} stars"
+  ribbons = "{portrait.ribbons} of {portrait.plan.children} ribbons"
+  write(pen, "{portrait.plan.title}  ·  {stars}  ·  {ribbons}", Vector { y: 342.0 }, 23.0, gold)
 }
 
 // Lights chase each other along the border.

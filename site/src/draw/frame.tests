@@ -1,6 +1,8 @@
 import test_tabs { wait }
-import ../playing { color_of, is_painted, open_fair, ride_after, stars_at }
-import ./figure { has_shirt_of, has_skin_of, mouth_at }
+import ../playing {
+  color_of, is_painted, open_fair, ride_after, stars_at, start_ride, unite_friends,
+}
+import ./figure { has_shirt_of, has_skin_of, mouth_at, wears_ribbon }
 
 with test_tabs
 
@@ -37,4 +39,24 @@ test "the portrait shows each child in a cell, with their own clothes, skin, fac
   expect List
     .filled_by(60, x => Vector { x: F64(x) - 100.0, y: 342.0 })
     .any(place => is_painted(color_of(tab, place), gold))
+}
+
+test "winners wear their ribbons in the portrait, even if they went home early" {
+  set_time_limit(180s)
+  tab = start_ride(:morning)
+  tab.set_reduced_motion(true)
+  var ride = unite_friends(tab)
+  wait(68s)
+  while not ride.is_over() { ride.tick() }
+  for _ in 0..2 * 60 { ride.tick() }
+  var portrait = Portrait(ride)
+  for _ in ride.ticks..70 * 60 { portrait.tick() }
+  ribbons = portrait.sitters.map(sitter => {
+    cell = portrait.foam.cells[sitter.cell]
+    size = cell.area.sqrt() / 62.0 * shrink
+    wears_ribbon(tab, cell.center * shrink + Vector { y: 6.0 - 8.0 * size }, size)
+  })
+
+  expect ribbons == [true, true, false, false, false, false]
+  expect ride.children[0].turn.stars() == 0 and portrait.ribbons == 2
 }

@@ -9,6 +9,7 @@ pub const gold = "#ffd166"
 pub const cream = "#fff4dc"
 pub const night = "#171233"
 pub const alarm = "#ff5d6c"
+pub const ribbon_blue = "#2f6bff"
 
 // Sizes a canvas for a view that's `width` by `height`, with zero in its middle, and wipes it.
 pub fn fresh_pen(canvas: HTMLCanvasElement, width: F64, height: F64, scale: F64) -> Pen? {
@@ -93,6 +94,30 @@ pub fn star(pen: Pen, center: Vector, radius: F64, color: Str, points: Int = 5) 
 
   trace_lines(pen, corners)
   pen.fill_style = color
+  pen.fill()
+}
+
+// A winner's ribbon, which is a pleated disc with two tails. It has a pale edge, to show on anything.
+pub fn rosette(pen: Pen, center: Vector, radius: F64) {
+  for side in [-1.0, 1.0] {
+    tail = [(0.0, 0.3), (0.7, 0.3), (1.05, 1.6), (0.62, 1.42), (0.3, 1.8)]
+    trace_lines(pen, tail.map(((x, y)) => center + Vector { x: side * x, y } * radius))
+    fill_ribbon(pen, radius)
+  }
+
+  pleats = List.filled_by(24, index => {
+    center + Vector.polar(F64(index) * tau / 24.0, radius * if index % 2 == 0 { 1.0 } else { 0.86 })
+  })
+
+  trace_lines(pen, pleats)
+  fill_ribbon(pen, radius)
+  disc(pen, center, radius * 0.42, cream)
+}
+
+fn fill_ribbon(pen: Pen, radius: F64) {
+  pen.close_path()
+  stroke(pen, radius * 0.22, cream)
+  pen.fill_style = ribbon_blue
   pen.fill()
 }
 

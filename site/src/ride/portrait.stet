@@ -18,11 +18,13 @@ pub data Sitter { child: Child, cell: Int }
 pub type Portrait {
   pub readonly plan: Plan,
   pub readonly stars: Int,
+  pub readonly ribbons: Int,
   pub readonly sitters: List<Sitter>,
   pub readonly foam: Foam,
 }
-  // Its total is the stars of the children who are in it.
+  // Its totals are the stars and the ribbons of the children who are in it.
   claim @stars == @sitters.sum(sitter => sitter.child.turn.stars())
+  claim @ribbons == @sitters.count(sitter => sitter.child.has_ribbon())
   // No two of them share a cell.
   claim every later in 0..@sitters.size {
     every earlier in 0..later { @sitters[earlier].cell != @sitters[later].cell }
@@ -33,7 +35,9 @@ pub fn Portrait.new(ride: Ride) -> Portrait {
   // Everyone is in it, even those who left early.
   claim result.sitters.size == ride.children.size
   claim every index, sitter in result.sitters { identical(sitter.child, ride.children[index]) }
-  claim result.plan == ride.plan and result.stars == ride.stars()
+  claim result.plan == ride.plan
+    and result.stars == ride.stars()
+    and result.ribbons == ride.ribbons()
 
   var rng = random.new(ride.ticks)
   foam = new_raft(edit rng, ride.children.size, first_share * raft_area / F64(ride.children.size))
@@ -43,7 +47,7 @@ pub fn Portrait.new(ride: Ride) -> Portrait {
     cell: cells[index],
   })
 
-  Portrait { plan: ride.plan, stars: ride.stars(), sitters, foam }
+  Portrait { plan: ride.plan, stars: ride.stars(), ribbons: ride.ribbons(), sitters, foam }
 }
 
 // No air seeps here, so the portrait keeps its cells for as long as anyone looks at it.
