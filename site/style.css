@@ -195,7 +195,7 @@ body { margin: 0; background: var(--night) }
 .wish.won { color: var(--ribbon) }
 .roster .missed .words { text-decoration: line-through }
 .sign { display: inline-flex }
-.sign .filled { fill: currentColor }
+.sign svg { fill: currentColor }
 
 .booth progress { width: 100%; height: 0.5rem; appearance: none; border: 0; border-radius: 1rem; overflow: hidden; background: #0007 }
 .booth progress::-webkit-progress-bar { height: 100%; background: none }

@@ -40,8 +40,10 @@ var spare_time = 0.0
 
 // From the moment that a player's ride is over, the records are at least their scores.
 tested claim if @phase != :welcome and @ride.is_over() {
-  records.most_stars_on(@ride.plan) is some(stars) and stars >= @ride.stars()
-    and records.most_ribbons_on(@ride.plan) is some(ribbons) and ribbons >= @ride.ribbons()
+  records.most_stars_on(@ride.plan) is some(stars)
+    and stars >= @ride.stars()
+    and records.most_ribbons_on(@ride.plan) is some(ribbons)
+    and ribbons >= @ride.ribbons()
 }
 
 // An address such as ?raft=7 gives the same foam and children every time.

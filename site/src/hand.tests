@@ -1,7 +1,8 @@
 import test_tabs { css, role, wait }
 import ./draw/shapes
 import ./playing {
-  click_at, color_of, is_painted, pixel_of, point_to, ride_after, soap_percent, start_ride,
+  clear_place_on, click_at, color_of, is_painted, labels_after, pixel_of, point_to, ride_after,
+  soap_percent, start_ride,
 }
 import ./ride/ride { Ride }
 
@@ -86,13 +87,16 @@ test "popping a child's outer wall puts them outside, and takes no soap" {
   expect soap_percent(tab) == 100
 }
 
-fn driest_film(ride: Ride) -> Vector {
+// A place on the driest long wall that's in plain view, six seconds into a Morning paddle.
+fn driest_film() -> Vector {
+  var ride = ride_after(:morning, 0)
+  labels = labels_after(edit ride, 6)
   film = ride.foam.shape.films.values()
-      .filter(film => film.length() > 40.0)
+      .filter(film => film.length() > 40.0 and clear_place_on(film, labels) is not none)
       .min_by(film => film.wetness)
     else panic("the raft has long walls")
   expect 0.25 < film.wetness < 0.5
-  film.point_at(0.5)
+  clear_place_on(film, labels) else panic("it was chosen for that")
 }
 
 test "a drying wall is gold, and a dab of the sponge makes it pale again" {
@@ -100,13 +104,13 @@ test "a drying wall is gold, and a dab of the sponge makes it pale again" {
   tab = start_ride(:morning)
   tab.click("Rewet")
   wait(6s)
-  gold = color_of(tab, driest_film(ride_after(:morning, 6)))
+  gold = color_of(tab, driest_film())
   expect gold.r > 230 and gold.b < 150
-  click_at(tab, driest_film(ride_after(:morning, 6)))
+  click_at(tab, driest_film())
   tab.hover("Rewet")
   wait(250ms)
   expect soap_percent(tab) < 100
-  expect color_of(tab, driest_film(ride_after(:morning, 6))).b > 200
+  expect color_of(tab, driest_film()).b > 200
 }
 
 test "a sponge that's held down rewets the walls that it's dragged to" {
@@ -116,7 +120,7 @@ test "a sponge that's held down rewets the walls that it's dragged to" {
   point_to(tab, open_water)
   tab.pointer_down()
   wait(6s)
-  film = driest_film(ride_after(:morning, 6))
+  film = driest_film()
   point_to(tab, film)
   wait(250ms)
   point_to(tab, open_water)

@@ -1,6 +1,8 @@
 // What the page tests share. Each opens raft 1, so that it can work out the same ride by itself.
 import test_tabs { BrowserTab, TestColor, css, open_tab, wait }
+import ./draw/layout { Labels, lay_out_labels }
 import ./draw/shapes { gold }
+import ./foam/film { Film }
 import ./ride/plan { Plan }
 import ./ride/ride { Ride }
 import ./ride/riding { run, wall_between }
@@ -24,6 +26,26 @@ pub fn ride_after(plan: Plan, seconds: Int) -> Ride {
   var ride = Ride(plan, 1)
   run(edit ride, seconds)
   ride
+}
+
+// Runs a ride on as the page would, and returns where its labels end up in a large window.
+pub fn labels_after(edit ride: Ride, seconds: Int) -> List<Labels> {
+  var labels = lay_out_labels(ride, 1.0, [])
+  for _ in 0..seconds * 4 {
+    for _ in 0..15 { ride.tick() }
+    labels = lay_out_labels(ride, 1.0, labels)
+  }
+
+  labels
+}
+
+// A place on a film, away from its junctions, that no child's sign or plate is in front of.
+pub fn clear_place_on(film: Film, labels: [Labels]) -> Vector? {
+  patches = labels.map(its => its.sign) + labels.map(its => its.plate)
+  places = List.filled_by(film.links() - 2, link => film.link_middle(link + 1))
+  places.first_where(
+    place => patches.all(patch => patch.nearest_to(place).distance_to(place) > 9.0)
+  )
 }
 
 // Pops the wall between the first two children as the second lands, two seconds into a Morning

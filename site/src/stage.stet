@@ -6,6 +6,7 @@ import ./draw/effects { draw_spray, draw_tool }
 import ./draw/fairground { draw_fairground, fairground_height, fairground_width }
 import ./draw/frame { draw_portrait }
 import ./draw/gauges { draw_seepage, draw_side_counts }
+import ./draw/layout { Labels }
 import ./draw/shapes { Pen, fresh_pen }
 import ./game
 import ./hand
@@ -17,6 +18,9 @@ const pool_view = 800.0
 
 // A hidden tab gets no frames, so a long gap between two counts as this many seconds.
 const longest_frame = 0.25
+
+// Where the children's labels were last drawn.
+var last_labels = List<Labels>()
 
 // Pixels for each unit of the picture. The pool is never larger than the window's shorter side.
 fn resolution() -> F64 {
@@ -56,7 +60,7 @@ fn draw_pool(pen: Pen, time: F64) {
     draw_tool(pen, game.ride, hand.tool, aim, hand.is_pressing, time)
   }
 
-  draw_children(pen, game.ride, time, lettering())
+  draw_children(pen, game.ride, time, lettering(), edit @last_labels)
 }
 
 fn keep_painted(canvas: HTMLCanvasElement) {

@@ -1,6 +1,8 @@
 import math { pi, tau }
 import test_tabs { BrowserTab, TestColor, css, wait }
-import ./playing { color_of, is_cream, open_fair, ride_after, start_ride }
+import ./playing {
+  clear_place_on, color_of, is_cream, labels_after, open_fair, ride_after, start_ride,
+}
 
 with test_tabs
 
@@ -28,7 +30,8 @@ test "each wall is drawn where it is, in the color of its wetness" {
   set_time_limit(120s)
   tab = start_ride(:evening)
   wait(11s)
-  ride = ride_after(:evening, 11)
+  var ride = ride_after(:evening, 0)
+  labels = labels_after(edit ride, 11)
   var seen = Set<Text>()
   for _, film in ride.foam.shape.films {
     middle = film.point_at(0.5)
@@ -36,7 +39,8 @@ test "each wall is drawn where it is, in the color of its wetness" {
     if film.length() < 40.0 or is_covered { continue }
 
     // An arrowhead may be passing through the very middle.
-    color = color_of(tab, film.link_middle(1))
+    place = clear_place_on(film, labels) else continue
+    color = color_of(tab, place)
     kind = if color.b > 170 { "pale" } else if color.g > 150 { "gold" } else { "red" }
     expect kind
       == if film.wetness < 0.25 { "red" } else if film.wetness < 0.5 { "gold" } else { "pale" }

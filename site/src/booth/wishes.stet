@@ -27,9 +27,9 @@ pub view WishLine(child: Child) {
 pub view WishIcon(wish: Wish) {
   <i class="sign" style.color={wish_color(wish)}>
     match wish {
-      :with_friend(_) => <Icon name={icons.heart} class="filled"/>
+      :with_friend(_) => <Icon name={icons.heart}/>
       :six_sides => <Icon name={icons.hexagon}/>
-      :tucked_in => <Icon name={icons.flower}/>
+      :tucked_in => <Icon name={icons.moon}/>
     }
   </i>
 }

@@ -9,10 +9,12 @@ import ../ride/ride { Ride }
 import ../ride/turn { Mood, Stars }
 import ../vector { Vector }
 import ./figure { Expression, draw_figure }
-import ./gauges { side_count }
+import ./gauges { side_count_in_words }
+import ./layout { Labels, Patch, lay_out_labels }
 import ./shapes {
-  Pen, alarm, cream, disc, gold, night, set_lettering, star, stroke, trace_arc, write,
+  Pen, alarm, cream, disc, gold, night, set_lettering, star, stroke, trace_arc, trace_lines, write,
 }
+import ./signs { draw_friendship, draw_sign }
 
 const boardwalk_middle = pool_radius + 33.0
 const spacing = 0.105
@@ -36,8 +38,8 @@ pub table expression_after(stars: Stars) -> Expression {
   else => :delighted
 }
 
-// `lettering` enlarges the words on a small screen.
-pub fn draw_children(pen: Pen, ride: Ride, time: F64, lettering: F64) {
+// `lettering` enlarges the words on a small screen. `labels` is kept from frame to frame.
+pub fn draw_children(pen: Pen, ride: Ride, time: F64, lettering: F64, edit labels: List<Labels>) {
   claim every child in ride.at_stage(:riding) {
     draw_rider(ride: ride, child: child) called and draw_labels(ride: ride, child: child) called
   }
@@ -45,9 +47,19 @@ pub fn draw_children(pen: Pen, ride: Ride, time: F64, lettering: F64) {
   draw_queue(pen, ride, time)
   riders = ride.at_stage(:riding)
   for child in riders { draw_rider(pen, ride, child, time) }
-  for child in riders { draw_labels(pen, ride, child, lettering) }
+  draw_friendships(pen, ride, lettering)
   for child in ride.at_stage(:leaping) { draw_leaper(pen, ride, child, time) }
   draw_finished(pen, ride, time)
+
+  // The labels go over everything else.
+  labels = lay_out_labels(ride, lettering, labels)
+  for index, child in riders {
+    draw_stem(pen, child, labels[index].sign.center)
+    draw_stem(pen, child, labels[index].plate.nearest_to(child.at))
+    if ride.mood_of(child) != :cozy { draw_stem(pen, child, labels[index].tag.center) }
+  }
+
+  for index, child in riders { draw_labels(pen, ride, child, labels[index], lettering) }
 }
 
 // Places are counted from the gate. The queue is on one side of it, and those who have finished are
@@ -92,7 +104,24 @@ fn draw_rider(pen: Pen, ride: Ride, child: Child, time: F64) {
   draw_figure(pen, child.look, expression_for(mood), child.at, 1.12, time)
 }
 
-fn draw_labels(pen: Pen, ride: Ride, child: Child, lettering: F64) {
+fn draw_friendships(pen: Pen, ride: Ride, lettering: F64) {
+  for place, child in ride.children {
+    :with_friend(other) = child.wish else continue
+    friend = ride.children[other]
+    if place < other and child.stage == :riding and friend.stage == :riding {
+      draw_friendship(pen, child, friend, lettering)
+    }
+  }
+}
+
+// A stem joins a label to its child, since it may have had to move aside.
+fn draw_stem(pen: Pen, child: Child, tip: Vector) {
+  trace_lines(pen, [child.at + (tip - child.at).with_length(dial_radius - 3.0), tip])
+  stroke(pen, 5.5, night)
+  stroke(pen, 2.5, "white")
+}
+
+fn draw_labels(pen: Pen, ride: Ride, child: Child, labels: Labels, lettering: F64) {
   // A child has a tag just when they aren't cozy, and it says what's wrong.
   claim match ride.mood_of(child) {
     :cozy => draw_tag never called
@@ -102,31 +131,38 @@ fn draw_labels(pen: Pen, ride: Ride, child: Child, lettering: F64) {
   }
 
   claim draw_tag.calls.size <= 1
+  claim draw_sign(child: child, progress: ride.progress_of(child)) called
 
-  draw_name(pen, ride.foam, child, lettering)
+  draw_sign(pen, child, ride.progress_of(child), labels.sign.center, labels.sign.half.x)
+  draw_plate(pen, ride.foam, child, labels.plate, lettering)
   mood = ride.mood_of(child)
-  above = child.at - Vector { y: dial_radius + 11.0 * lettering }
-  if mood != :cozy { draw_tag(pen, "{mood.label}!", above, 12.0 * lettering) }
+  if mood != :cozy { draw_tag(pen, "{mood.label}!", labels.tag, 12.0 * lettering) }
 }
 
-fn draw_name(pen: Pen, foam: Foam, child: Child, lettering: F64) {
-  claim match child.space {
-    :cell(id) => write(text: "{child.name} {side_count(foam.cells[id])}") called
-    :outside => write(text: child.name) called
-  }
+fn draw_plate(pen: Pen, foam: Foam, child: Child, plate: Patch, lettering: F64) {
+  claim write(text: child.name) called
+  claim if child.space is :cell(id) { write(text: side_count_in_words(foam.cells[id])) called }
 
-  words = if child.space is :cell(id) {
-    "{child.name} {side_count(foam.cells[id])}"
+  size = 11.5 * lettering
+  if child.space is :cell(id) {
+    line = Vector { y: plate.half.y / 2.0 }
+    write_outlined(pen, side_count_in_words(foam.cells[id]), plate.center + line, size, "#cfdcff")
+    write_outlined(pen, child.name, plate.center - line, size, "white")
   } else {
-    child.name
+    write_outlined(pen, child.name, plate.center, size, "white")
   }
+}
 
-  below = child.at + Vector { y: dial_radius + 8.0 * lettering }
-  set_lettering(pen, 11.0 * lettering)
-  pen.line_width = 3.5
-  pen.stroke_style = "rgb(15 15 60 / 0.75)"
-  pen.stroke_text(words, below.x, below.y)
-  write(pen, words, below, 11.0 * lettering, "white")
+// A plate has no backing, which would hide a wall that's drying.
+fn write_outlined(pen: Pen, words: Str, center: Vector, size: F64, color: Str) {
+  claim write(text: words) called
+
+  width = 4.8 * size
+  set_lettering(pen, size)
+  pen.line_width = 0.33 * size
+  pen.stroke_style = "rgb(15 15 60 / 0.85)"
+  pen.stroke_text(words, center.x, center.y, width)
+  write(pen, words, center, size, color, width: width)
 }
 
 // The ring round a child fills as their turn goes by.
@@ -152,16 +188,13 @@ fn draw_ripples(pen: Pen, center: Vector, time: F64) {
   }
 }
 
-fn draw_tag(pen: Pen, words: Str, center: Vector, size: F64) {
+fn draw_tag(pen: Pen, words: Str, tag: Patch, size: F64) {
   claim write(text: words) called
 
-  set_lettering(pen, size)
-  half_width = pen.measure_text(words).width / 2.0
-  pen.begin_path()
-  pen.move_to(center.x - half_width, center.y)
-  pen.line_to(center.x + half_width, center.y)
-  stroke(pen, size * 1.55, cream)
-  write(pen, words, center + Vector { y: 0.5 }, size, "#b3203c")
+  straight = Vector { x: tag.half.x - tag.half.y }
+  trace_lines(pen, [tag.center - straight, tag.center + straight])
+  stroke(pen, 2.0 * tag.half.y, cream)
+  write(pen, words, tag.center + Vector { y: 0.5 }, size, "#b3203c", width: 1.8 * tag.half.x)
 }
 
 // A child floats out of the pool in a little bubble, and joins those who finished before them.
@@ -172,7 +205,15 @@ fn draw_finished(pen: Pen, ride: Ride, time: F64) {
     at = child.at.mix(boardwalk(-1.3 - F64(place)), share)
     size = 0.95 + 0.8 * (share * pi).sin()
     stars = child.turn.stars()
-    draw_figure(pen, child.look, expression_after(stars), at, size, time, has_ribbon: child.has_ribbon())
+    draw_figure(
+      pen,
+      child.look,
+      expression_after(stars),
+      at,
+      size,
+      time,
+      has_ribbon: child.has_ribbon(),
+    )
     if share < 1.0 {
       disc(pen, at, 24.0 * size, "rgb(200 230 255 / 0.2)")
       stroke(pen, 1.5, "rgb(255 255 255 / 0.7)")

@@ -55,7 +55,12 @@ fn seepage_arrow(foam: Foam, wall: End) -> Vector? {
 // How many sides a cell has, and which way that sends it, as in "5▾".
 pub fn side_count(cell: Cell) -> Text { "{cell.sides}{trend_of(cell).arrow}" }
 
-// A cell that has a child in it shows its count beside their name instead.
+// The same under a child's name, where a bare number would read as their age.
+pub fn side_count_in_words(cell: Cell) -> Text {
+  "{cell.sides.with_noun("side", "sides")}{trend_of(cell).arrow}"
+}
+
+// A cell that has a child in it shows its count under their name instead.
 pub fn draw_side_counts(pen: Pen, foam: Foam, children: [Child], lettering: F64) {
   claim before write(_, text, center, _, _) {
     any _, cell in foam.cells { identical(center, cell.center) and text == side_count(cell) }

@@ -8,6 +8,9 @@ fn with_sides(sides: Int) -> Cell {
 
 expect [2, 5, 6, 7].map(sides => side_count(with_sides(sides))) == ["2▾", "5▾", "6", "7▴"]
 
+expect [1, 6, 7].map(sides => side_count_in_words(with_sides(sides)))
+  == ["1 side▾", "6 sides", "7 sides▴"]
+
 test "each arrow points from a higher pressure into a lower one" {
   var rng = random.new(1)
   var foam = new_raft(edit rng, 12, 8000.0), arrows = 0

@@ -97,10 +97,11 @@ pub fn star(pen: Pen, center: Vector, radius: F64, color: Str, points: Int = 5) 
   pen.fill()
 }
 
-// A winner's ribbon, which is a pleated disc with two tails. It has a pale edge, to show on anything.
+// A winner's ribbon, which is a pleated disc with two tails. It has a pale edge, to show on
+// anything.
 pub fn rosette(pen: Pen, center: Vector, radius: F64) {
   for side in [-1.0, 1.0] {
-    tail = [(0.0, 0.3), (0.7, 0.3), (1.05, 1.6), (0.62, 1.42), (0.3, 1.8)]
+    tail = [(0.0, 0.3), (0.7, 0.3), (1.0, 1.4), (0.6, 1.25), (0.3, 1.6)]
     trace_lines(pen, tail.map(((x, y)) => center + Vector { x: side * x, y } * radius))
     fill_ribbon(pen, radius)
   }
@@ -127,10 +128,11 @@ pub fn set_lettering(pen: Pen, size: F64) {
   pen.text_baseline = :middle
 }
 
-pub fn write(pen: Pen, text: Str, center: Vector, size: F64, color: Str) {
+// Words that would be wider than `width` in this browser's font are squeezed.
+pub fn write(pen: Pen, text: Str, center: Vector, size: F64, color: Str, width: F64 = 800.0) {
   set_lettering(pen, size)
   pen.fill_style = color
-  pen.fill_text(text, center.x, center.y)
+  pen.fill_text(text, center.x, center.y, width)
 }
 
 // A number from 0 to 1 that looks random, and is always the same for the same index.
