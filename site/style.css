@@ -237,10 +237,16 @@ body { margin: 0; background: var(--night) }
 
 dialog.help { width: min(46rem, 100vw - 1.5rem); max-width: none; color: var(--cream); background: #221a48; --column-width: 17rem }
 .help h2 { font: 700 1.7rem var(--font-heading) }
-.help footer { margin-top: 1rem }
+/* The focused button stays in view, or a small screen would open at the end of the help. */
+dialog.help { padding-bottom: 0 }
+.help footer { position: sticky; bottom: 0; margin: 0; padding-block: 0.7rem 1rem; background: inherit }
 .remedies { display: block; margin: 0 }
 .remedies dt { color: var(--gold); font-weight: 700 }
 .remedies dd { margin: 0 0 0.7rem }
+.wishes h3, .wishes p { margin: 0.4rem 0 }
+.wishes h3 { font: 700 1.25rem var(--font-heading) }
+.wishes .remedies { display: grid; grid-template-columns: repeat(auto-fit, minmax(12rem, 1fr)); gap: 0 1.2rem }
+.wishes dt { display: flex; align-items: center; gap: 0.35rem }
 
 @media (hover: none) {
   .tools kbd, .help .keyboard { display: none }

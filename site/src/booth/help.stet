@@ -3,6 +3,8 @@ import widgets/dialog { Dialog }
 import widgets/shortcuts
 import ../game
 import ../keys
+import ../ride/wish { ribbon_seconds }
+import ./wishes { WishIcon }
 
 pub view Legend() {
   <ul class="legend">
@@ -37,6 +39,7 @@ pub view Help() {
         </div>
       </div>
     </div>
+    <Wishes/>
     <footer class="row">
       <button class="primary" autofocus on.click={game.resume()}>
         if @is_riding { "Carry on" } else { "Got it" }
@@ -68,4 +71,37 @@ view Advice() {
       "Children rub their own walls thin, and go home early if their comfort runs out."
     </dd>
   </dl>
+}
+
+view Wishes() {
+  <section class="wishes" aria-label="Wishes">
+    <h3>"Wishes"</h3>
+    <p>
+      "A child wins a ribbon by being cozy with their wish true for {ribbon_seconds} seconds in all. "
+      "Their sign lights up while that's counting, and its rim fills."
+    </p>
+    <dl class="remedies">
+      <div>
+        <dt><WishIcon wish={:with_friend(1)}/>"With a friend"</dt>
+        <dd>
+          "Two friends, whose hearts match, want to share a cell. Pop the wall between them, "
+          "before either one leaves."
+        </dd>
+      </div>
+      <div>
+        <dt><WishIcon wish={:six_sides}/>"Six sides"</dt>
+        <dd>
+          "Their cell needs exactly six. Blow a bubble just outside a corner to add one, or pop "
+          "the wall between two of its neighbors to take one away."
+        </dd>
+      </div>
+      <div>
+        <dt><WishIcon wish={:tucked_in}/>"Tucked in"</dt>
+        <dd>
+          "None of their walls may touch the water. Blow them a bubble, and then blow more "
+          "against it until it has cells on every side."
+        </dd>
+      </div>
+    </dl>
+  </section>
 }

@@ -16,7 +16,8 @@ pub view Welcome() {
   </p>
   <p>
     <strong>"Blow"</strong> " new bubbles, " <strong>"pop"</strong> " walls and "
-    <strong>"rewet"</strong> " thinning films to keep everyone cozy until their turn is over."
+    <strong>"rewet"</strong> " thinning films to keep everyone cozy until their turn is over. "
+    "Make a child's wish come true, and they win a ribbon."
   </p>
   <section class="tickets" aria-label="Rides">
     for plan in Plan.all { <Ticket plan={plan}/> }

@@ -1,5 +1,5 @@
-import test_tabs { css, wait }
-import ../playing { start_ride, unite_friends }
+import test_tabs { becomes_true, css, open_tab, wait }
+import ../playing { open_fair, start_ride, unite_friends }
 
 with test_tabs
 
@@ -34,4 +34,30 @@ test "when a child's friend leaves without a ribbon, the booth shows the wish as
   wait(1s)
   expect tab.texts(css(".missed .words")) == ["With Femi"]
   expect tab.texts(css(".reached")) == ["Missed · 0 of 8 s", "0 of 8 s", "0 of 8 s"]
+}
+
+test "How to play explains each wish, and opens at its top on a small phone" {
+  set_time_limit(120s)
+  tab = open_fair()
+  tab.resize(360, 640)
+  tab.click("How to play")
+  expect tab.texts(css(".wishes dt")) == ["With a friend", "Six sides", "Tucked in"]
+  expect tab.count(css(".wishes dd")) == 3 and not tab.overflows_horizontally(css(".help"))
+  for part in [".help h2", ".help .primary"] {
+    box = tab.bounding_box(css(part))
+    expect box.y >= 0.0 and box.y + box.height <= 640.0
+  }
+}
+
+test "on a small phone, the tally, the wishes and the results of the longest ride fit the width" {
+  set_time_limit(300s)
+  tab = open_tab("/?raft=999999999999999999")
+  tab.set_frame_rate(4)
+  tab.resize(320, 568)
+  tab.click("Lantern finale")
+  wait(20s)
+  expect tab.count(css(".wish")) > 0 and not tab.overflows_horizontally(css(".booth"))
+  expect becomes_true(180s, () => tab.count(css(".verdicts .wish")) == 20)
+  expect tab.texts(css(".eyebrow")) == ["Lantern finale · Raft 999999999999999999"]
+  expect not tab.overflows_horizontally(css(".booth"))
 }

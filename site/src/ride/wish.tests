@@ -165,3 +165,20 @@ test "a wish is missed if a friend leaves before the ribbon, but not if they lea
   expect ride.children[..2].map(child => child.wish_seconds()) == [seconds, seconds]
   expect ride.progress_of(ride.children[lulu]) == progress and ride.ribbons() == ribbons
 }
+
+test "as the help says, bubbles that are blown against a child's own will tuck them in" {
+  var ride = Ride(:afternoon, each(0..3))
+  run(edit ride, 14)
+  ride.start_blowing(ride.children[3].at)
+  for _ in 0..20 {
+    ride.stop_blowing()
+    run(edit ride, 1)
+    :cell(cell) = ride.children[3].space else panic("the child has been left outside")
+    wet = ride.foam.walls_of(cell).filter(end => ride.foam.net.right_of(end) == :outside)
+    film = wet.map(end => ride.foam.shape.film(end)).max_by(film => film.length()) else continue
+    middle = film.point_at(0.5)
+    ride.start_blowing(middle + (middle - ride.foam.cells[cell].center).with_length(20.0))
+  }
+
+  expect ride.children[3].has_ribbon()
+}
