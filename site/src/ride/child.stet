@@ -61,6 +61,9 @@ pub fn new_queue(edit rng: Rng, plan: Plan) -> List<Child> {
       and not child.turn.is_over()
   }
 
+  claim result.size == plan.children
+  claim every place, child in result { child.wish == wish_at(place) and child.wish_time == 0 }
+
   first_look = rng.below(1000)
   var children = List<Child>()
   for index, name in rng.sample(names, plan.children) {

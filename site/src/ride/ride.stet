@@ -14,7 +14,7 @@ import ./soap { Soap }
 import ./turn { Mood, Turn }
 import ./vents
 import ./wear
-import ./wish { Progress, is_granted, pass_wish_time }
+import ./wish { Progress, gains_wish_time, is_granted, wish_at }
 
 const first_cells = 24
 const first_area = 8000.0
@@ -59,10 +59,20 @@ pub type Ride {
   // Every turn is as long as the ticket says, and none of it is used up before they land.
   claim every child in @children { child.turn.length == @plan.turn * ticks_a_second }
   claim every child in @children { not child.is_waiting() or child.turn.enclosed == 0 }
-  // No tool adds to a turn or takes from it. Only the passing of time does.
+  // Wishes go by place in the queue, which never ends between two friends.
+  claim @children.size == @plan.children
+  claim every place, child in @children { child.wish == wish_at(place) }
+  // Two friends always have the same wish time, so both win a ribbon or neither does.
+  claim every place, child in @children {
+    if place % 4 == 1 { child.wish_time == @children[place - 1].wish_time }
+  }
+  // Nobody has more wish time than they've spent cozy.
+  claim every child in @children { child.wish_time <= child.turn.cozy }
+  // No tool adds to a turn or to wish time, or takes from them. Only the passing of time does.
   claim every method except [tick] {
-    @children.size == old @children.size
-      and every index, child in old @children { @children[index].turn == child.turn }
+    @children.size == old @children.size and every index, child in old @children {
+      @children[index].turn == child.turn and @children[index].wish_time == child.wish_time
+    }
   }
   // It can be replayed from these two, however it went.
   claim every method { @plan == old @plan and @raft == old @raft }
@@ -86,18 +96,18 @@ pub fn Ride.new(plan: Plan, raft: Int) -> Ride {
 pub fn Ride.is_over(self) -> Bool { @children.all(child => child.stage == :done) }
 pub fn Ride.waiting(self) -> Int { @children.count(child => child.is_waiting()) }
 pub fn Ride.stars(self) -> Int { @children.sum(child => child.turn.stars()) }
-pub fn Ride.ribbons(self) -> Int { @children.count(child => child.has_ribbon()) }
+
+pub fn Ride.ribbons(self) -> Int {
+  claim result == @children.count(child => child.wish_time >= 8 * ticks_a_second)
+
+  @children.count(child => child.has_ribbon())
+}
 
 pub fn Ride.at_stage(self, stage: Stage) -> List<Child> {
   @children.filter(child => child.stage == stage)
 }
 
 pub fn Ride.mood_of(self, child: Child) -> Mood { mood_of(@foam, @children, child) }
-
-pub fn Ride.friend_of(self, child: Child) -> read Child? {
-  :with_friend(place) = child.wish else return none
-  @children[place]
-}
 
 pub fn Ride.wish_in_words(self, child: Child) -> Text {
   match child.wish {
@@ -108,9 +118,35 @@ pub fn Ride.wish_in_words(self, child: Child) -> Text {
 }
 
 pub fn Ride.progress_of(self, child: Child) -> Progress {
+  claim (result == :won) == child.has_ribbon()
+
+  // A wish is shown as counting just when the next tick will add to it.
+  claim every place, other in @children {
+    if identical(other, child) {
+      (result == :counting) == gains_wish_time(@foam, @children, place)
+    }
+  }
+
+  // It's missed just when the child or their friend has left without the ribbon.
+  spec has_friend_left = child.wish is :with_friend(place) and @children[place].stage == :done
+  claim (result == :missed)
+    == (not child.has_ribbon() and (child.stage == :done or has_friend_left))
+
   if child.has_ribbon() { return :won }
-  if child.stage == :done or @friend_of(child)?.stage == :done { return :missed }
+  if child.stage == :done { return :missed }
+  if child.wish is :with_friend(place) and @children[place].stage == :done { return :missed }
   if is_granted(@foam, @children, child) { :counting } else { :idle }
+}
+
+// For each place in the queue, whether the next tick adds to that child's wish time.
+fn Ride.counting_wishes(self) -> List<Bool> {
+  claim result.size == @children.size
+  claim every place, counts in result { counts == gains_wish_time(@foam, @children, place) }
+  claim every place, counts in result {
+    if place % 4 == 1 { counts == result[place - 1] }
+  }
+
+  @children.map(child => @progress_of(child) == :counting)
 }
 
 pub fn Ride.least_comfortable(self) -> Child? {
@@ -143,6 +179,12 @@ pub fn Ride.tick(edit self, sponge: Vector? = none) -> ignorable List<Event> {
       and @children[index].name == before.name
   }
 
+  // Wish time grows just while a child is cozy with their wish true, and is never lost.
+  claim every place, before in old @children {
+    gain = if gains_wish_time(old @foam, old @children, place) { 1 } else { 0 }
+    @children[place].wish_time == before.wish_time + gain
+  }
+
   // At most one wall bursts in a tick. The only other pops are of cells that have all but vanished.
   claim burst_a_wall.calls.size == 1
   claim never uses Foam.pop except [burst_a_wall, Foam.move]
@@ -155,6 +197,7 @@ pub fn Ride.tick(edit self, sponge: Vector? = none) -> ignorable List<Event> {
   claim before wear.dry_films(_, _, dryness) { dryness == old @plan.dryness }
 
   var events = List<Event>()
+  counting = @counting_wishes()
   @ticks += 1
   pass_time(edit @children, @foam)
   prove every index, before in old @children {
@@ -166,8 +209,10 @@ pub fn Ride.tick(edit self, sponge: Vector? = none) -> ignorable List<Event> {
     has_spent_tick(before, @children[index].turn, (old self).mood_of(before))
   }
 
-  pass_wish_time(edit @children, @foam)
+  add_wish_time(edit @children, counting)
   let_out(edit @children, @ticks, edit events)
+  prove every child in @children { child.stage != :done or child.turn.is_over() }
+
   land(edit @children, @foam, @ticks)
   let_in(edit @children, edit @rng, @foam, @plan, @ticks, edit events)
   move_children(edit @children, @foam)
@@ -279,6 +324,7 @@ fn pass_time(edit children: List<Child>, foam: Foam) {
   claim every index, before in old children {
     children[index].name == before.name
       and children[index].stage == before.stage
+      and keeps_wish(before, children[index])
       and children[index].turn.length == before.turn.length
   }
 
@@ -290,11 +336,27 @@ fn pass_time(edit children: List<Child>, foam: Foam) {
   }
 }
 
+fn add_wish_time(edit children: List<Child>, counting: [Bool]) {
+  claim children.size == old children.size
+  claim every index, before in old children {
+    children[index].wish_time == before.wish_time + (if counting[index] { 1 } else { 0 })
+      and children[index].wish == before.wish
+      and children[index].turn == before.turn
+      and children[index].name == before.name
+      and children[index].stage == before.stage
+  }
+
+  for index, edit child in children {
+    if counting[index] { child.wish_time += 1 }
+  }
+}
+
 fn let_out(edit children: List<Child>, now: Int, edit events: List<Event>) {
   claim children.size == old children.size
   claim every index, before in old children {
     children[index].turn == before.turn
       and children[index].name == before.name
+      and keeps_wish(before, children[index])
       and children[index].stage
         == if before.stage == :riding and before.turn.is_over() { :done } else { before.stage }
   }
@@ -307,11 +369,16 @@ fn let_out(edit children: List<Child>, now: Int, edit events: List<Event>) {
   }
 }
 
-// Everyone has the turn that they had, and nobody has left or gone back to waiting.
+spec fn keeps_wish(before: Child, after: Child) -> Bool {
+  after.wish == before.wish and after.wish_time == before.wish_time
+}
+
+// Everyone has the turn and the wish that they had, and nobody has left or gone back to waiting.
 spec fn keeps_turns(before: [Child], after: [Child]) -> Bool {
   after.size == before.size and every index, child in before {
     after[index].turn == child.turn
       and after[index].name == child.name
+      and keeps_wish(child, after[index])
       and (after[index].stage == :done) == (child.stage == :done)
       and (child.is_waiting() or not after[index].is_waiting())
   }

@@ -24,6 +24,24 @@ pub fn wish_at(place: Size) -> Wish {
   }
 }
 
+// The rule for when wish time grows, which goes by a child's place in the queue and not by the wish
+// that they carry.
+pub spec fn gains_wish_time(foam: Foam, children: [Child], place: Int) -> Bool {
+  child = children[place]
+  child.stage == :riding
+    and child.wish_time < 8 * ticks_a_second
+    and mood_of(foam, children, child) == :cozy
+    and child.space is :cell(cell)
+    and match place % 4 {
+      0 => children[place + 1].space == :cell(cell)
+      1 => children[place - 1].space == :cell(cell)
+      2 => foam.cells[cell].sides == 6
+      else => every end, space in foam.net.knots.spaces {
+        space != :cell(cell) or foam.net.knots.spaces.get(-end) != :outside
+      }
+    }
+}
+
 // Whether a child is cozy with their wish true.
 pub fn is_granted(foam: Foam, children: [Child], child: Child) -> Bool {
   :cell(cell) = child.space else return false
@@ -31,12 +49,5 @@ pub fn is_granted(foam: Foam, children: [Child], child: Child) -> Bool {
     :with_friend(place) => children[place].space == child.space
     :six_sides => foam.cells[cell].sides == 6
     :tucked_in => not foam.net.share_a_wall(child.space, :outside)
-  }
-}
-
-pub fn pass_wish_time(edit children: List<Child>, foam: Foam) {
-  granted = children.map(child => is_granted(foam, children, child))
-  for index, edit child in children {
-    if granted[index] and not child.has_ribbon() { child.wish_time += 1 }
   }
 }
