@@ -38,7 +38,7 @@ body { margin: 0; background: var(--night) }
 /* The pool's focus ring follows the boardwalk. */
 #pool:focus-visible { border-radius: 50%; outline: 2px solid #ffd16680; outline-offset: -3px }
 .phase-finished .fairground { filter: brightness(0.55) }
-.phase-finished #pool { cursor: auto; outline: none }
+.phase-finished #pool { cursor: auto; border-radius: 0; outline: none }
 .phase-riding #pool { touch-action: none }
 
 /* The pool's canvas shows 800 by 800 of the fairground's 2,000 by 1,000. */

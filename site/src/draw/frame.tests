@@ -1,6 +1,6 @@
-import test_tabs { wait }
+import test_tabs { css, wait }
 import ../playing {
-  color_of, is_painted, open_fair, ride_after, stars_at, start_ride, unite_friends,
+  color_of, is_painted, open_fair, point_to, ride_after, stars_at, start_ride, unite_friends,
 }
 import ./figure { has_shirt_of, has_skin_of, mouth_at, wears_ribbon }
 
@@ -59,4 +59,17 @@ test "winners wear their ribbons in the portrait, even if they went home early" 
 
   expect ribbons == [true, true, false, false, false, false]
   expect ride.children[0].turn.stars() == 0 and portrait.ribbons == 2
+}
+
+test "the whole portrait shows, with its caption, after a ride that was played by keyboard" {
+  set_time_limit(180s)
+  tab = open_fair()
+  tab.press_in("Morning paddle", "enter")
+  tab.press("right")
+  wait(62s)
+  expect tab.is_focused("The group portrait")
+
+  // A corner that's cut off can't be pointed at.
+  point_to(tab, Vector { x: 330.0, y: 342.0 })
+  expect tab.count(css("#pool:hover")) == 1
 }

@@ -9,7 +9,9 @@ const half_sign = Vector { x: 12.0, y: 12.0 }
 const half_plate = Vector { x: 29.0, y: 12.0 }
 const half_tag = Vector { x: 42.0, y: 9.5 }
 const half_child = Vector { x: 25.0, y: 25.0 }
-const half_view = 400.0
+
+// While the pool has the keyboard's focus, only a circle of it shows.
+const view_radius = 400.0
 
 // Places are tried in rings round a child, and the last of those is beyond the view.
 const places_a_ring = 48
@@ -93,7 +95,7 @@ fn Patch.is_clear_of(self, others: [Patch]) -> Bool {
 }
 
 fn Patch.is_in_view(self) -> Bool {
-  @center.x.abs() + @half.x <= half_view and @center.y.abs() + @half.y <= half_view
+  (Vector { x: @center.x.abs(), y: @center.y.abs() } + @half).length() <= view_radius
 }
 
 pub fn Patch.nearest_to(self, point: Vector) -> Vector {

@@ -22,7 +22,10 @@ fn expect_readable(ride: Ride, laid_out: [Labels]) {
 
   boxes = shown.map(patch => edges_of(patch.center, patch.half))
   for index, box in boxes {
-    expect box.all(edge => edge.abs() <= 400.001)
+    for x in [box[0], box[2]] {
+      expect [box[1], box[3]].all(y => Vector { x, y }.length() < 400.001)
+    }
+
     expect boxes[..index].all(other => are_apart(box, other))
     expect riders.all(child => are_apart(box, edges_of(child.at, Vector { x: 16.0, y: 16.0 })))
   }
