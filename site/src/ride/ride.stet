@@ -212,6 +212,10 @@ pub fn Ride.tick(edit self, sponge: Vector? = none) -> ignorable List<Event> {
   add_wish_time(edit @children, counting)
   let_out(edit @children, @ticks, edit events)
   prove every child in @children { child.stage != :done or child.turn.is_over() }
+  prove every child in @children { child.stage == :done or not child.turn.is_over() }
+  prove every child in @children { child.turn.length == @plan.turn * ticks_a_second }
+  prove every child in @children { not child.is_waiting() or child.turn.enclosed == 0 }
+  prove every place, child in @children { child.wish == wish_at(place) }
 
   land(edit @children, @foam, @ticks)
   let_in(edit @children, edit @rng, @foam, @plan, @ticks, edit events)
