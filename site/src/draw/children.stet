@@ -212,7 +212,7 @@ fn draw_finished(pen: Pen, ride: Ride, time: F64) {
       at,
       size,
       time,
-      has_ribbon: child.has_ribbon(),
+      has_ribbon: ride.has_ribbon(child),
     )
     if share < 1.0 {
       disc(pen, at, 24.0 * size, "rgb(200 230 255 / 0.2)")

@@ -65,7 +65,7 @@ fn draw_sitter(pen: Pen, portrait: Portrait, sitter: Sitter, time: F64) {
   // Each child is drawn with their own face, stars, ribbon and name.
   spec earned = sitter.child.turn.stars()
   claim draw_figure(look: sitter.child.look, expression: expression_after(earned)) called
-  claim draw_figure(has_ribbon: sitter.child.has_ribbon()) called
+  claim draw_figure(has_ribbon: sitter.has_ribbon) called
   claim draw_stars(stars: earned) called
   claim write(text: sitter.child.name) called
   claim draw_figure.calls.size == 1 and draw_stars.calls.size == 1
@@ -80,7 +80,7 @@ fn draw_sitter(pen: Pen, portrait: Portrait, sitter: Sitter, time: F64) {
     cell.center - Vector { y: 6.0 * size },
     size,
     time,
-    has_ribbon: sitter.child.has_ribbon(),
+    has_ribbon: sitter.has_ribbon,
   )
   draw_stars(pen, stars, cell.center + Vector { y: 12.0 * size }, 3.6 * size)
   write(pen, sitter.child.name, cell.center + Vector { y: 21.0 * size }, 5.0 + 4.5 * size, "white")

@@ -7,7 +7,7 @@ import ../foam/motion { pool_radius, ticks_a_second }
 import ../vector { Vector }
 import ./plan { Plan }
 import ./turn { Mood, Turn, mood_in }
-import ./wish { Wish, WishTime, ribbon_ticks, wish_at }
+import ./wish { Wish, WishTime, wish_at }
 
 const names: List<Text> = [
   "Ada", "Bo", "Cleo", "Dev", "Effie", "Femi", "Gus", "Hana", "Ivo", "Juno", "Kofi", "Lulu", "Milo",
@@ -40,12 +40,6 @@ pub data Child {
 }
 
 pub fn Child.is_waiting(self) -> Bool { @stage is :queuing | :leaping }
-
-pub fn Child.has_ribbon(self) -> Bool {
-  claim result == (@wish_time >= 8 * ticks_a_second)
-
-  @wish_time == ribbon_ticks
-}
 
 pub fn Child.wish_seconds(self) -> Int {
   claim result * ticks_a_second <= @wish_time < (result + 1) * ticks_a_second

@@ -13,7 +13,7 @@ const raft_area = 230000.0
 const first_share = 0.55
 const swelling_ticks = 70.0
 
-pub data Sitter { child: Child, cell: Int }
+pub data Sitter { child: Child, cell: Int, has_ribbon: Bool }
 
 pub type Portrait {
   pub readonly plan: Plan,
@@ -24,7 +24,7 @@ pub type Portrait {
 }
   // Its totals are the stars and the ribbons of the children who are in it.
   claim @stars == @sitters.sum(sitter => sitter.child.turn.stars())
-  claim @ribbons == @sitters.count(sitter => sitter.child.has_ribbon())
+  claim @ribbons == @sitters.count(sitter => sitter.has_ribbon)
   // No two of them share a cell.
   claim every later in 0..@sitters.size {
     every earlier in 0..later { @sitters[earlier].cell != @sitters[later].cell }
@@ -35,6 +35,7 @@ pub fn Portrait.new(ride: Ride) -> Portrait {
   // Everyone is in it, even those who left early.
   claim result.sitters.size == ride.children.size
   claim every index, sitter in result.sitters { identical(sitter.child, ride.children[index]) }
+  claim every sitter in result.sitters { sitter.has_ribbon == ride.has_ribbon(sitter.child) }
   claim result.plan == ride.plan
     and result.stars == ride.stars()
     and result.ribbons == ride.ribbons()
@@ -45,6 +46,7 @@ pub fn Portrait.new(ride: Ride) -> Portrait {
   sitters = List.filled_by(ride.children.size, index => Sitter {
     child: ride.children[index],
     cell: cells[index],
+    has_ribbon: ride.has_ribbon(ride.children[index]),
   })
 
   Portrait { plan: ride.plan, stars: ride.stars(), ribbons: ride.ribbons(), sitters, foam }

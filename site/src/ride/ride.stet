@@ -14,7 +14,7 @@ import ./soap { Soap }
 import ./turn { Mood, Turn }
 import ./vents
 import ./wear
-import ./wish { Progress, gains_wish_time, is_granted, wish_at }
+import ./wish { Progress, gains_wish_time, has_ribbon, is_granted, is_missed, wish_at }
 
 const first_cells = 24
 const first_area = 8000.0
@@ -62,7 +62,7 @@ pub type Ride {
   // Wishes go by place in the queue, which never ends between two friends.
   claim @children.size == @plan.children
   claim every place, child in @children { child.wish == wish_at(place) }
-  // Two friends always have the same wish time, so both win a ribbon or neither does.
+  // Two friends always have the same wish time.
   claim every place, child in @children {
     if place % 4 == 1 { child.wish_time == @children[place - 1].wish_time }
   }
@@ -98,9 +98,20 @@ pub fn Ride.waiting(self) -> Int { @children.count(child => child.is_waiting()) 
 pub fn Ride.stars(self) -> Int { @children.sum(child => child.turn.stars()) }
 
 pub fn Ride.ribbons(self) -> Int {
-  claim result == @children.count(child => child.wish_time >= 8 * ticks_a_second)
+  claim result == @children.count(child => @has_ribbon(child))
 
-  @children.count(child => child.has_ribbon())
+  @children.count(child => @has_ribbon(child))
+}
+
+pub fn Ride.has_ribbon(self, child: Child) -> Bool {
+  // It takes 8 seconds, or 6 and a whole turn by the child or their friend.
+  spec has_friend_finished = child.wish is :with_friend(place)
+    and @children[place].turn.enclosed == @children[place].turn.length
+  claim result == (child.wish_time >= 8 * ticks_a_second
+    or (child.wish_time >= 6 * ticks_a_second
+      and (child.turn.enclosed == child.turn.length or has_friend_finished)))
+
+  has_ribbon(@children, child)
 }
 
 pub fn Ride.at_stage(self, stage: Stage) -> List<Child> {
@@ -118,7 +129,7 @@ pub fn Ride.wish_in_words(self, child: Child) -> Text {
 }
 
 pub fn Ride.progress_of(self, child: Child) -> Progress {
-  claim (result == :won) == child.has_ribbon()
+  claim (result == :won) == @has_ribbon(child)
 
   // A wish is shown as counting just when the next tick will add to it.
   claim every place, other in @children {
@@ -127,14 +138,17 @@ pub fn Ride.progress_of(self, child: Child) -> Progress {
     }
   }
 
-  // It's missed just when the child or their friend has left without the ribbon.
+  // It's missed just when the child or their friend has left without the ribbon, unless they have
+  // 6 seconds and one of the two may yet finish.
   spec has_friend_left = child.wish is :with_friend(place) and @children[place].stage == :done
+  spec has_friend_stayed = child.wish is :with_friend(place) and @children[place].stage != :done
+  spec may_yet_win = child.wish_time >= 6 * ticks_a_second
+    and (child.stage != :done or has_friend_stayed)
   claim (result == :missed)
-    == (not child.has_ribbon() and (child.stage == :done or has_friend_left))
+    == (not @has_ribbon(child) and (child.stage == :done or has_friend_left) and not may_yet_win)
 
-  if child.has_ribbon() { return :won }
-  if child.stage == :done { return :missed }
-  if child.wish is :with_friend(place) and @children[place].stage == :done { return :missed }
+  if @has_ribbon(child) { return :won }
+  if is_missed(@children, child) { return :missed }
   if is_granted(@foam, @children, child) { :counting } else { :idle }
 }
 

@@ -111,7 +111,18 @@ fn should_gain_wish_time(ride: Ride, place: Int) -> Bool {
   4000.0 <= share <= 14000.0 and is_true[place % 4] and child.wish_time < 8 * 60
 }
 
-test "through a reckless ride, wish time follows a plain reading of the rules" {
+fn has_won_by_themselves(child: Child) -> Bool {
+  has_finished = child.stage == :done and child.turn.stars() > 0
+  child.wish_time >= 8 * 60 or (has_finished and child.wish_time >= 6 * 60)
+}
+
+fn should_have_ribbon(ride: Ride, place: Int) -> Bool {
+  first = place - place % 4
+  sharers = if place % 4 < 2 { [first, first + 1] } else { [place, place] }
+  sharers.any(sharer => has_won_by_themselves(ride.children[sharer]))
+}
+
+test "through a reckless ride, wish time and ribbons follow a plain reading of the rules" {
   set_time_limit(120s)
   var gained = [0, 0, 0, 0]
   for seed in 0..3 {
@@ -128,9 +139,11 @@ test "through a reckless ride, wish time follows a plain reading of the rules" {
 
       ride.tick()
       expect ride.children.map(child => Int(child.wish_time)) == expected
+      winners = List.filled_by(20, place => should_have_ribbon(ride, place))
+      expect ride.children.map(child => ride.has_ribbon(child)) == winners
+      expect ride.ribbons() == winners.count(has_won => has_won)
     }
 
-    expect ride.ribbons() == ride.children.count(child => child.wish_time >= 8 * 60)
     for place, child in ride.children { gained[place % 4] += child.wish_time }
   }
 

@@ -6,6 +6,10 @@ import ./child { Child, mood_of }
 pub const ribbon_seconds = 8
 pub const ribbon_ticks = ribbon_seconds * ticks_a_second
 
+// This much wins the ribbon too, at the end of a whole turn.
+pub const close_enough_seconds = 6
+const close_enough_ticks = close_enough_seconds * ticks_a_second
+
 // A friend is known by their place in the queue, which is counted from zero.
 pub type Wish = with_friend(Int) | six_sides | tucked_in
 
@@ -40,6 +44,29 @@ pub spec fn gains_wish_time(foam: Foam, children: [Child], place: Int) -> Bool {
         space != :cell(cell) or foam.net.knots.spaces.get(-end) != :outside
       }
     }
+}
+
+// The friend who shares a child's wish. For a wish that isn't shared, it's the child themselves.
+fn partner_of(children: [Child], child: Child) -> read Child {
+  if child.wish is :with_friend(place) { children[place] } else { child }
+}
+
+// Two friends both win or neither does, so a whole turn by either one will do for both.
+pub fn has_ribbon(children: [Child], child: Child) -> Bool {
+  has_finished = child.turn.is_complete() or partner_of(children, child).turn.is_complete()
+  child.wish_time >= if has_finished { close_enough_ticks } else { ribbon_ticks }
+}
+
+// Wish time stops when either friend leaves. If it's close enough by then, the other may yet
+// finish.
+pub fn is_missed(children: [Child], child: Child) -> Bool {
+  if has_ribbon(children, child) { return false }
+  (has_left, has_partner_left) = (child.stage == :done, partner_of(children, child).stage == :done)
+  if child.wish_time >= close_enough_ticks {
+    has_left and has_partner_left
+  } else {
+    has_left or has_partner_left
+  }
 }
 
 // Whether a child is cozy with their wish true.

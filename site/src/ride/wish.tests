@@ -1,5 +1,6 @@
 import ../foam/foam { with_area }
 import ../vector { Vector }
+import ./plan { Plan }
 import ./ride { Ride, hold, stand, with_foam }
 import ./riding { run, wall_between }
 
@@ -53,7 +54,7 @@ test "friends land side by side, keep their wish time while they're parted, and 
   for _ in 0..179 { ride.tick() }
   expect wish_times(ride)[..2] == [479, 479] and ride.ribbons() == 0
   ride.tick()
-  expect ride.children[..2].all(child => child.has_ribbon()) and ride.ribbons() == 2
+  expect ride.children[..2].all(child => ride.has_ribbon(child)) and ride.ribbons() == 2
 }
 
 test "friends who are too tight get on with their turns, but not with their wish" {
@@ -139,7 +140,7 @@ test "a ribbon comes at eight seconds, and is kept by a child who then runs out 
   hold(edit ride, 750)
   child = ride.children[juno]
   expect child.stage == :done and child.turn.stars() == 0
-  expect child.has_ribbon() and child.wish_time == 480 and ride.ribbons() == 1
+  expect ride.has_ribbon(child) and child.wish_time == 480 and ride.ribbons() == 1
 }
 
 test "a wish is idle until it's granted, counts while it is, and is then won" {
@@ -152,9 +153,13 @@ test "a wish is idle until it's granted, counts while it is, and is then won" {
   expect ride.progress_of(ride.children[juno]) == :won
 }
 
-test "a wish is missed if a friend leaves before the ribbon, but not if they leave with it" {
-  (ticks, seconds, progress, ribbons) =
-    each((474, 7, Progress.missed, 0), (480, 8, Progress.won, 2))
+test "when a friend finishes, the other wins too if they have six seconds, and misses if not" {
+  (ticks, seconds, progress, ribbons) = each(
+    (359, 5, Progress.missed, 0),
+    (360, 6, Progress.won, 2),
+    (474, 7, Progress.won, 2),
+    (480, 8, Progress.won, 2),
+  )
   var ride = Ride(:morning, 1)
   gather(edit ride, [femi], hexagon, 12000.0)
   hold(edit ride, 25 * 60 - ticks)
@@ -164,6 +169,106 @@ test "a wish is missed if a friend leaves before the ribbon, but not if they lea
   expect ride.children[..2].map(child => child.stage) == [:done, :riding]
   expect ride.children[..2].map(child => child.wish_seconds()) == [seconds, seconds]
   expect ride.progress_of(ride.children[lulu]) == progress and ride.ribbons() == ribbons
+}
+
+fn progress_at(ride: Ride, place: Int) -> Progress { ride.progress_of(ride.children[place]) }
+
+test "six seconds win the ribbon on the last tick of a whole turn, and a tick less doesn't" {
+  (ticks, seconds, progress, ribbons) =
+    each((360, 6, Progress.won, 1), (359, 5, Progress.missed, 0))
+  var ride = Ride(:morning, 1)
+  gather(edit ride, [wren], sheltered_cell(ride.foam).0, 8000.0)
+  hold(edit ride, ticks)
+  shore = ride.foam.cells.keys().first_where(id => ride.foam.net.share_a_wall(:cell(id), :outside))
+    else panic("the raft has an edge")
+  gather(edit ride, [wren], shore, 8000.0)
+  hold(edit ride, 25 * 60 - ticks - 1)
+  expect ride.children[wren].stage == :riding and ride.children[wren].wish_time == ticks
+  expect progress_at(ride, wren) == :idle and ride.ribbons() == 0
+  hold(edit ride, 1)
+  expect ride.children[wren].stage == :done and ride.children[wren].wish_seconds() == seconds
+  expect progress_at(ride, wren) == progress and ride.ribbons() == ribbons
+}
+
+test "wish time that's gained on the last tick of a turn counts" {
+  var ride = Ride(:morning, 1)
+  gather(edit ride, [juno], pentagon, 8000.0)
+  hold(edit ride, 19 * 60)
+  gather(edit ride, [juno], hexagon, 8000.0)
+  hold(edit ride, 6 * 60)
+  expect ride.children[juno].wish_time == 360 and ride.ribbons() == 1
+}
+
+test "a child who wins in mid-turn doesn't win again by finishing" {
+  var ride = Ride(:morning, 1)
+  gather(edit ride, [juno], hexagon, 8000.0)
+  hold(edit ride, 480)
+  expect ride.children[juno].stage == :riding and ride.ribbons() == 1
+  hold(edit ride, 25 * 60 - 480)
+  expect ride.children[juno].turn.stars() == 3 and ride.children[juno].wish_seconds() == 8
+  expect ride.ribbons() == 1
+}
+
+test "comfort may run out on the last tick of a turn, but not on the one before" {
+  (spare, stars, progress, ribbons) = each((0, 1, Progress.won, 1), (1, 0, Progress.missed, 0))
+  var ride = Ride(:morning, 1)
+  gather(edit ride, [juno], hexagon, 8000.0)
+  hold(edit ride, 420)
+  gather(edit ride, [juno], pentagon, 8000.0)
+  hold(edit ride, 80 - spare)
+
+  // A cell that's too big uses up a child's comfort in 1,000 ticks.
+  gather(edit ride, [juno], pentagon, 15000.0)
+  hold(edit ride, 1000)
+  child = ride.children[juno]
+  expect child.turn.comfort == 0 and child.turn.enclosed == 25 * 60 - spare
+  expect child.wish_seconds() == 7 and child.turn.stars() == stars
+  expect progress_at(ride, juno) == progress and ride.ribbons() == ribbons
+}
+
+// Two friends gain this much wish time, and one of them then goes home early from the water.
+fn lose_a_friend(ticks: Int, leaver: Int) -> Ride {
+  var ride = Ride(:morning, 1)
+  gather(edit ride, [femi, lulu], hexagon, 12000.0)
+  hold(edit ride, ticks)
+  stand(edit ride, leaver, open_water)
+  hold(edit ride, 750)
+  expect ride.children[leaver].stage == :done and ride.at_stage(:riding).size == 1
+  ride
+}
+
+test "if a friend goes home early with six seconds, the other's whole turn wins for both" {
+  (ticks, meanwhile, progress, ribbons) =
+    each((360, Progress.idle, Progress.won, 2), (359, Progress.missed, Progress.missed, 0))
+  var ride = lose_a_friend(ticks, each(femi, lulu))
+  hold(edit ride, 25 * 60 - ticks - 750 - 1)
+  expect [femi, lulu].all(place => progress_at(ride, place) == meanwhile) and ride.ribbons() == 0
+  hold(edit ride, 1)
+  expect [femi, lulu].all(place => progress_at(ride, place) == progress)
+  expect ride.ribbons() == ribbons
+}
+
+test "two friends who both go home early with seven seconds miss the ribbon" {
+  var ride = lose_a_friend(420, femi)
+  stand(edit ride, lulu, open_water)
+  hold(edit ride, 750)
+  expect [femi, lulu].all(place => progress_at(ride, place) == :missed) and ride.ribbons() == 0
+}
+
+test "in rides that are left alone, it takes both six seconds and a whole turn" {
+  set_time_limit(120s)
+  (plan, raft, name, stars, seconds, progress, totals) = each(
+    (Plan.morning, 11, "Cleo", 3, 6, Progress.won, (11, 1)),
+    (Plan.afternoon, 3, "Nia", 1, 7, Progress.won, (6, 2)),
+    (Plan.afternoon, 6, "Dev", 2, 5, Progress.missed, (10, 4)),
+    (Plan.evening, 3, "Bo", 0, 7, Progress.missed, (3, 4)),
+  )
+  var ride = Ride(plan, raft)
+  while not ride.is_over() { ride.tick() }
+  child = ride.children.first_where(child => child.name == name) else panic("they're on this raft")
+  expect child.wish == :six_sides and child.turn.stars() == stars
+  expect child.wish_seconds() == seconds and ride.progress_of(child) == progress
+  expect (ride.stars(), ride.ribbons()) == totals
 }
 
 test "as the help says, bubbles that are blown against a child's own will tuck them in" {
@@ -180,5 +285,5 @@ test "as the help says, bubbles that are blown against a child's own will tuck t
     ride.start_blowing(middle + (middle - ride.foam.cells[cell].center).with_length(20.0))
   }
 
-  expect ride.children[3].has_ribbon()
+  expect ride.has_ribbon(ride.children[3])
 }
