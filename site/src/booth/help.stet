@@ -3,7 +3,7 @@ import widgets/dialog { Dialog }
 import widgets/shortcuts
 import ../game
 import ../keys
-import ../ride/wish { ribbon_seconds }
+import ../ride/wish { close_enough_seconds, ribbon_seconds }
 import ./wishes { WishIcon }
 
 pub view Legend() {
@@ -79,6 +79,12 @@ view Wishes() {
     <p>
       "A child wins a ribbon by being cozy with their wish true for {ribbon_seconds} seconds in all. "
       "Their sign lights up while that's counting, and its rim fills."
+    </p>
+    <p>
+      <strong>"Close enough:"</strong>
+      " a child who finishes their whole turn with at least {close_enough_seconds} seconds wins the "
+      "ribbon as they leave. Going home early isn't finishing. Two friends win together, as soon as "
+      "either one finishes."
     </p>
     <dl class="remedies">
       <div>

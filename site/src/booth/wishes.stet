@@ -16,6 +16,7 @@ pub view WishLine(child: Child) {
     <span class="reached">
       match @progress {
         :idle | :counting => "{@seconds}"
+        :won if child.wish_seconds() < ribbon_seconds => "Close enough · {@seconds}"
         :won => "Ribbon · {@seconds}"
         :missed => "Missed · {@seconds}"
       }

@@ -1,5 +1,6 @@
 import test_tabs { becomes_true, css, open_tab, wait }
-import ../playing { open_fair, start_ride, unite_friends }
+import ../ride/riding { run }
+import ../playing { click_at, open_fair, start_ride, unite_friends }
 
 with test_tabs
 
@@ -36,12 +37,78 @@ test "when a child's friend leaves without a ribbon, the booth shows the wish as
   expect tab.texts(css(".reached")) == ["Missed · 0 of 8 s", "0 of 8 s", "0 of 8 s"]
 }
 
+test "a child who finishes with six seconds is close enough, in the tally, the results and the records" {
+  set_time_limit(180s)
+  tab = open_tab("/?raft=11")
+  tab.set_frame_rate(4)
+  tab.click("Morning paddle")
+  wait(35s)
+  expect tab.texts(css(".name"))[0] == "Cleo" and tab.texts(css(".words"))[0] == "Six sides"
+  expect tab.texts(css(".reached"))[0] == "6 of 8 s" and tab.texts(css(".tally .ribbons")) == ["0"]
+  wait(2s)
+  expect not tab.texts(css(".name")).has("Cleo") and tab.texts(css(".tally .ribbons")) == ["1"]
+  expect becomes_true(60s, () => {
+    expect tab.texts(css(".ribbons")) is ["1"] | ["1 of 6 ribbons"]
+    tab.is_visible("Same raft again")
+  })
+
+  expect tab.texts(css("h1")) == ["11 of 18 stars"]
+  expect tab.texts(css(".marquee .ribbons")) == ["1 of 6 ribbons"]
+  expect tab.texts(css(".verdicts strong"))[2] == "Cleo"
+  expect tab.texts(css(".verdicts li > span"))[2] == "★★★"
+  expect tab.texts(css(".reached"))[2] == "Close enough · 6 of 8 s"
+  expect tab.is_visible("Your best on this ride: 11 stars and 1 ribbon")
+  tab.reload()
+  expect tab.texts(css(".best")) == ["★ 11/18"] and tab.texts(css(".best-ribbons")) == ["1/6"]
+}
+
+test "the results tell a child who was close enough from one who fell short or went home early" {
+  set_time_limit(300s)
+  (title, raft, name, line, stars, ribbons) = each(
+    ("Afternoon rush", 3, "Nia", "Close enough · 7 of 8 s", "6 of 36 stars", "2 of 12 ribbons"),
+    ("Afternoon rush", 6, "Dev", "Missed · 5 of 8 s", "10 of 36 stars", "4 of 12 ribbons"),
+    ("Lantern finale", 3, "Bo", "Missed · 7 of 8 s", "3 of 60 stars", "4 of 20 ribbons"),
+  )
+  tab = open_tab("/?raft={raft}")
+  tab.set_frame_rate(4)
+  tab.click(title)
+  expect becomes_true(180s, () => tab.is_visible("Same raft again"))
+  place = tab.texts(css(".verdicts strong")).find(name) else panic("they're on this raft")
+  expect tab.texts(css(".reached"))[place] == line
+  expect tab.texts(css("h1")) == [stars] and tab.texts(css(".marquee .ribbons")) == [ribbons]
+}
+
+test "when a friend finishes close enough, the one who's still in the pool wins with them" {
+  set_time_limit(180s)
+  tab = start_ride(:morning)
+  var ride = unite_friends(tab)
+  tab.click("Blow")
+  wait(7s)
+  run(edit ride, 7)
+
+  // A bubble parts them. The second finishes after 27 seconds, while the first is in the water.
+  click_at(tab, ride.children[1].at)
+  wait(17.5s)
+  expect tab.texts(css(".reached"))[..2] == ["7 of 8 s", "7 of 8 s"]
+  expect tab.texts(css(".tally .ribbons")) == ["0"]
+  wait(1s)
+  expect tab.texts(css(".won .words")) == ["With Lulu"]
+  expect tab.texts(css(".won .reached")) == ["Close enough · 7 of 8 s"]
+  expect tab.texts(css(".tally .ribbons")) == ["2"]
+  tab.resize(320, 568)
+  expect not tab.overflows_horizontally(css(".booth"))
+}
+
 test "How to play explains each wish, and opens at its top on a small phone" {
   set_time_limit(120s)
   tab = open_fair()
   tab.resize(360, 640)
   tab.click("How to play")
   expect tab.texts(css(".wishes dt")) == ["With a friend", "Six sides", "Tucked in"]
+  expect tab.has_text(
+    css(".wishes"),
+    "Close enough: a child who finishes their whole turn with at least 6",
+  )
   expect tab.count(css(".wishes dd")) == 3 and not tab.overflows_horizontally(css(".help"))
   for part in [".help h2", ".help .primary"] {
     box = tab.bounding_box(css(part))

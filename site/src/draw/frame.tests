@@ -1,7 +1,8 @@
-import test_tabs { css, wait }
+import test_tabs { BrowserTab, css, open_tab, wait }
 import ../playing {
   color_of, is_painted, open_fair, point_to, ride_after, stars_at, start_ride, unite_friends,
 }
+import ../ride/ride { Ride }
 import ./figure { has_shirt_of, has_skin_of, mouth_at, wears_ribbon }
 
 with test_tabs
@@ -41,24 +42,40 @@ test "the portrait shows each child in a cell, with their own clothes, skin, fac
     .any(place => is_painted(color_of(tab, place), gold))
 }
 
+// Who wears a ribbon in the portrait, 70 seconds after a ride began. It's run on to its end.
+fn ribbons_worn(tab: BrowserTab, edit ride: Ride) -> List<Bool> {
+  while not ride.is_over() { ride.tick() }
+  for _ in 0..2 * 60 { ride.tick() }
+  var portrait = Portrait(ride)
+  for _ in ride.ticks..70 * 60 { portrait.tick() }
+  portrait.sitters.map(sitter => {
+    cell = portrait.foam.cells[sitter.cell]
+    size = cell.area.sqrt() / 62.0 * shrink
+    wears_ribbon(tab, cell.center * shrink + Vector { y: 6.0 - 8.0 * size }, size)
+  })
+}
+
 test "winners wear their ribbons in the portrait, even if they went home early" {
   set_time_limit(180s)
   tab = start_ride(:morning)
   tab.set_reduced_motion(true)
   var ride = unite_friends(tab)
   wait(68s)
-  while not ride.is_over() { ride.tick() }
-  for _ in 0..2 * 60 { ride.tick() }
-  var portrait = Portrait(ride)
-  for _ in ride.ticks..70 * 60 { portrait.tick() }
-  ribbons = portrait.sitters.map(sitter => {
-    cell = portrait.foam.cells[sitter.cell]
-    size = cell.area.sqrt() / 62.0 * shrink
-    wears_ribbon(tab, cell.center * shrink + Vector { y: 6.0 - 8.0 * size }, size)
-  })
+  expect ribbons_worn(tab, edit ride) == [true, true, false, false, false, false]
+  expect ride.children[0].turn.stars() == 0 and Portrait(ride).ribbons == 2
+}
 
-  expect ribbons == [true, true, false, false, false, false]
-  expect ride.children[0].turn.stars() == 0 and portrait.ribbons == 2
+test "a child who was close enough wears a ribbon in the portrait, and counts in its total" {
+  set_time_limit(180s)
+  tab = open_tab("/?raft=11")
+  tab.set_frame_rate(4)
+  tab.set_reduced_motion(true)
+  tab.click("Morning paddle")
+  wait(70s)
+  var ride = Ride(:morning, 11)
+  expect ribbons_worn(tab, edit ride) == [false, false, true, false, false, false]
+  portrait = Portrait(ride)
+  expect portrait.stars == 11 and portrait.ribbons == 1
 }
 
 test "the whole portrait shows, with its caption, after a ride that was played by keyboard" {
