@@ -1,12 +1,12 @@
 // The two canvases. The fairground is painted once, and the pool over it on every frame.
 import browser
 import ./draw/bubbles { draw_foam }
-import ./draw/children { draw_children }
+import ./draw/children { covered_by, draw_children }
 import ./draw/effects { draw_spray, draw_tool }
 import ./draw/fairground { draw_fairground, fairground_height, fairground_width }
 import ./draw/frame { draw_portrait }
 import ./draw/gauges { draw_seepage, draw_side_counts }
-import ./draw/layout { Labels }
+import ./draw/layout { Labels, lay_out_labels }
 import ./draw/shapes { Pen, fresh_pen }
 import ./game
 import ./hand
@@ -52,15 +52,17 @@ fn draw_scene(pen: Pen) {
 fn draw_pool(pen: Pen, time: F64) {
   claim draw_seepage called and draw_side_counts called
 
+  @last_labels = lay_out_labels(game.ride, lettering(), @last_labels)
+  covered = covered_by(game.ride, @last_labels, lettering())
   draw_foam(pen, game.ride.foam, time)
   draw_seepage(pen, game.ride.foam, time)
-  draw_side_counts(pen, game.ride.foam, game.ride.children, lettering())
+  draw_side_counts(pen, game.ride.foam, game.ride.children, covered, lettering())
   for spray in game.sprays { draw_spray(pen, spray, game.time) }
   if hand.aim is some(aim) and game.is_running {
     draw_tool(pen, game.ride, hand.tool, aim, hand.is_pressing, time)
   }
 
-  draw_children(pen, game.ride, time, lettering(), edit @last_labels)
+  draw_children(pen, game.ride, time, lettering(), @last_labels)
 }
 
 fn keep_painted(canvas: HTMLCanvasElement) {

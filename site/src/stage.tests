@@ -1,5 +1,7 @@
 import math { pi, tau }
 import test_tabs { BrowserTab, TestColor, css, wait }
+import ./draw/children { covered_by }
+import ./draw/layout { Patch }
 import ./playing {
   clear_place_on, color_of, is_cream, labels_after, open_fair, ride_after, start_ride,
 }
@@ -65,6 +67,37 @@ test "an empty cell shows its count of sides, in pink if it's shrinking and gree
       else panic("there are twenty")
     expect ink.a > 150 and (ink.r > ink.g) == (sides == 5)
   }
+}
+
+// Whether there's ink in the middle of a cell, apart from that of the labels.
+fn shows_count(tab: BrowserTab, center: Vector, labels: [Patch]) -> Bool {
+  places = List
+    .filled_by(35, step => center + Vector { x: F64(step % 7 - 4), y: F64(step / 7 - 2) } * 3.0)
+    .filter(place => labels.all(label => label.nearest_to(place).distance_to(place) > 2.0))
+  expect places.size >= 10
+  places.any(place => color_of(tab, place).a > 150)
+}
+
+test "on a phone, an empty cell's count is left out just while a name, a sign or a tag covers it" {
+  set_time_limit(120s)
+  tab = open_fair()
+  tab.resize(420, 800)
+  tab.click("Lantern finale")
+  var ride = ride_after(:evening, 0)
+  wait(24s)
+  labels = labels_after(edit ride, 24, lettering: 1.5)
+  covered = covered_by(ride, labels, 1.5)
+
+  // A plate, a sign and a tag each cover the edge of one of these counts.
+  centers = [21, 113, 20].map(id => ride.foam.cells[id].center)
+  expect centers.map(center => shows_count(tab, center, covered)) == [false, false, false]
+
+  // This one is near the name of a child who's outside, whose plate has no count of sides.
+  expect shows_count(tab, ride.foam.cells[127].center, covered)
+
+  // The sign has moved off, and the count is where a cozy child's tag would be.
+  wait(3s)
+  expect shows_count(tab, ride_after(:evening, 27).foam.cells[113].center, [])
 }
 
 test "a fast screen doesn't hurry the ride" {

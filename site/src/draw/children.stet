@@ -10,7 +10,7 @@ import ../ride/turn { Mood, Stars }
 import ../vector { Vector }
 import ./figure { Expression, draw_figure }
 import ./gauges { side_count_in_words }
-import ./layout { Labels, Patch, lay_out_labels }
+import ./layout { Labels, Patch }
 import ./shapes {
   Pen, alarm, cream, disc, gold, night, set_lettering, star, stroke, trace_arc, trace_lines, write,
 }
@@ -20,6 +20,7 @@ const boardwalk_middle = pool_radius + 33.0
 const spacing = 0.105
 const float_seconds = 1.5
 const dial_radius = 24.0
+const name_size = 11.5
 
 table expression_for(mood: Mood) -> Expression {
   :cozy     => :content
@@ -38,8 +39,8 @@ pub table expression_after(stars: Stars) -> Expression {
   else => :delighted
 }
 
-// `lettering` enlarges the words on a small screen. `labels` is kept from frame to frame.
-pub fn draw_children(pen: Pen, ride: Ride, time: F64, lettering: F64, edit labels: List<Labels>) {
+// `lettering` enlarges the words on a small screen. `labels` are for those in the pool, in order.
+pub fn draw_children(pen: Pen, ride: Ride, time: F64, lettering: F64, labels: [Labels]) {
   claim every child in ride.at_stage(:riding) {
     draw_rider(ride: ride, child: child) called and draw_labels(ride: ride, child: child) called
   }
@@ -52,7 +53,6 @@ pub fn draw_children(pen: Pen, ride: Ride, time: F64, lettering: F64, edit label
   draw_finished(pen, ride, time)
 
   // The labels go over everything else.
-  labels = lay_out_labels(ride, lettering, labels)
   for index, child in riders {
     draw_stem(pen, child, labels[index].sign.center)
     draw_stem(pen, child, labels[index].plate.nearest_to(child.at))
@@ -139,11 +139,28 @@ fn draw_labels(pen: Pen, ride: Ride, child: Child, labels: Labels, lettering: F6
   if mood != :cozy { draw_tag(pen, "{mood.label}!", labels.tag, 12.0 * lettering) }
 }
 
+// The parts of the pool that `draw_labels` paints over. A cozy child has no tag, and the plate of
+// one who's outside has only their name.
+pub fn covered_by(ride: Ride, labels: [Labels], lettering: F64) -> List<Patch> {
+  var covered = List<Patch>()
+  for index, child in ride.at_stage(:riding) {
+    its = labels[index]
+    half_name = Vector { x: 0.4 * F64(child.name.size) + 0.2, y: 0.65 } * (name_size * lettering)
+    covered.push(its.sign)
+    covered.push(
+      if child.space == :outside { Patch { ..its.plate, half: half_name } } else { its.plate }
+    )
+    if ride.mood_of(child) != :cozy { covered.push(its.tag) }
+  }
+
+  covered
+}
+
 fn draw_plate(pen: Pen, foam: Foam, child: Child, plate: Patch, lettering: F64) {
   claim write(text: child.name) called
   claim if child.space is :cell(id) { write(text: side_count_in_words(foam.cells[id])) called }
 
-  size = 11.5 * lettering
+  size = name_size * lettering
   if child.space is :cell(id) {
     line = Vector { y: plate.half.y / 2.0 }
     write_outlined(pen, side_count_in_words(foam.cells[id]), plate.center + line, size, "#cfdcff")

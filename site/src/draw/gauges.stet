@@ -5,10 +5,13 @@ import ../foam/foam { Foam }
 import ../foam/knots { End }
 import ../ride/child { Child, count_in }
 import ../vector { Vector }
+import ./layout { Patch }
 import ./shapes { Pen, scatter, stroke, trace_lines, write }
 
 // A wall shows its flow if its length times the difference in pressure is at least this.
 const least_flow = 900.0
+
+const count_size = 14.0
 
 table Trend | arrow: Str | color: Str {
   shrinking | "▾"        | "#ffb8d2b0"
@@ -60,8 +63,15 @@ pub fn side_count_in_words(cell: Cell) -> Text {
   "{cell.sides.with_noun("side", "sides")}{trend_of(cell).arrow}"
 }
 
-// A cell that has a child in it shows its count under their name instead.
-pub fn draw_side_counts(pen: Pen, foam: Foam, children: [Child], lettering: F64) {
+// The room that a cell's count takes, in a wide font.
+fn count_patch(cell: Cell, lettering: F64) -> Patch {
+  half = Vector { x: 0.35 * F64(side_count(cell).char_count()), y: 0.45 }
+  Patch { center: cell.center, half: half * (count_size * lettering) }
+}
+
+// A cell that has a child in it shows its count under their name instead. A count is left out while
+// any of it is `covered`, so that it can't run together with a label.
+pub fn draw_side_counts(pen: Pen, foam: Foam, children: [Child], covered: [Patch], lettering: F64) {
   claim before write(_, text, center, _, _) {
     any _, cell in foam.cells { identical(center, cell.center) and text == side_count(cell) }
   }
@@ -69,8 +79,9 @@ pub fn draw_side_counts(pen: Pen, foam: Foam, children: [Child], lettering: F64)
   for id, cell in foam.cells {
     if cell.area > 1200.0
         and count_in(children, id) == 0
-        and foam.space_at(cell.center) == :cell(id) {
-      write(pen, side_count(cell), cell.center, 14.0 * lettering, trend_of(cell).color)
+        and foam.space_at(cell.center) == :cell(id)
+        and count_patch(cell, lettering).is_clear_of(covered) {
+      write(pen, side_count(cell), cell.center, count_size * lettering, trend_of(cell).color)
     }
   }
 }

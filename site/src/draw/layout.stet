@@ -87,7 +87,7 @@ fn patch_beside(child: Child, half: Vector, angle: F64, gap: F64 = 0.0) -> Patch
   Patch { center: child.at + offset, half, angle: way.angle() }
 }
 
-fn Patch.is_clear_of(self, others: [Patch]) -> Bool {
+pub fn Patch.is_clear_of(self, others: [Patch]) -> Bool {
   others.all(other => {
     (apart, room) = (other.center - @center, other.half + @half)
     apart.x.abs() >= room.x or apart.y.abs() >= room.y

@@ -107,9 +107,10 @@ pub fn Ride.has_ribbon(self, child: Child) -> Bool {
   // It takes 8 seconds, or 6 and a whole turn by the child or their friend.
   spec has_friend_finished = child.wish is :with_friend(place)
     and @children[place].turn.enclosed == @children[place].turn.length
-  claim result == (child.wish_time >= 8 * ticks_a_second
-    or (child.wish_time >= 6 * ticks_a_second
-      and (child.turn.enclosed == child.turn.length or has_friend_finished)))
+  claim result
+    == (child.wish_time >= 8 * ticks_a_second
+      or (child.wish_time >= 6 * ticks_a_second
+        and (child.turn.enclosed == child.turn.length or has_friend_finished)))
 
   has_ribbon(@children, child)
 }
@@ -142,8 +143,8 @@ pub fn Ride.progress_of(self, child: Child) -> Progress {
   // 6 seconds and one of the two may yet finish.
   spec has_friend_left = child.wish is :with_friend(place) and @children[place].stage == :done
   spec has_friend_stayed = child.wish is :with_friend(place) and @children[place].stage != :done
-  spec may_yet_win = child.wish_time >= 6 * ticks_a_second
-    and (child.stage != :done or has_friend_stayed)
+  spec may_yet_win =
+    child.wish_time >= 6 * ticks_a_second and (child.stage != :done or has_friend_stayed)
   claim (result == :missed)
     == (not @has_ribbon(child) and (child.stage == :done or has_friend_left) and not may_yet_win)
 
