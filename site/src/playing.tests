@@ -28,7 +28,8 @@ pub fn ride_after(plan: Plan, seconds: Int) -> Ride {
   ride
 }
 
-// Runs a ride on as the page would, and returns where its labels end up. A phone's lettering is 1.5.
+// Runs a ride on as the page would, and returns where its labels end up. A phone's lettering is
+// 1.5.
 pub fn labels_after(edit ride: Ride, seconds: Int, lettering: F64 = 1.0) -> List<Labels> {
   var labels = lay_out_labels(ride, lettering, [])
   for _ in 0..seconds * 4 {

@@ -73,7 +73,11 @@ fn count_patch(cell: Cell, lettering: F64) -> Patch {
 // any of it is `covered`, so that it can't run together with a label.
 pub fn draw_side_counts(pen: Pen, foam: Foam, children: [Child], covered: [Patch], lettering: F64) {
   claim before write(_, text, center, _, _) {
-    any _, cell in foam.cells { identical(center, cell.center) and text == side_count(cell) }
+    any _, cell in foam.cells {
+      identical(center, cell.center)
+        and text == side_count(cell)
+        and count_patch(cell, lettering).is_clear_of(covered)
+    }
   }
 
   for id, cell in foam.cells {

@@ -14,7 +14,9 @@ import ./soap { Soap }
 import ./turn { Mood, Turn }
 import ./vents
 import ./wear
-import ./wish { Progress, gains_wish_time, has_ribbon, is_granted, is_missed, wish_at }
+import ./wish {
+  Progress, gains_wish_time, has_earned_ribbon, has_ribbon, is_granted, is_missed, wish_at,
+}
 
 const first_cells = 24
 const first_area = 8000.0
@@ -74,6 +76,13 @@ pub type Ride {
       @children[index].turn == child.turn and @children[index].wish_time == child.wish_time
     }
   }
+  // A ribbon is never taken away, and a missed wish stays missed, so it never wins one.
+  claim every method {
+    every place, before in old @children {
+      (not has_ribbon(old @children, before) or has_ribbon(@children, @children[place]))
+        and (not is_missed(old @children, before) or is_missed(@children, @children[place]))
+    }
+  }
   // It can be replayed from these two, however it went.
   claim every method { @plan == old @plan and @raft == old @raft }
   // Spaces only merge by the pin or by the passing of time.
@@ -98,19 +107,23 @@ pub fn Ride.waiting(self) -> Int { @children.count(child => child.is_waiting()) 
 pub fn Ride.stars(self) -> Int { @children.sum(child => child.turn.stars()) }
 
 pub fn Ride.ribbons(self) -> Int {
-  claim result == @children.count(child => @has_ribbon(child))
+  claim result == @children.count(child => has_earned_ribbon(@children, child))
 
   @children.count(child => @has_ribbon(child))
 }
 
 pub fn Ride.has_ribbon(self, child: Child) -> Bool {
-  // It takes 8 seconds, or 6 and a whole turn by the child or their friend.
-  spec has_friend_finished = child.wish is :with_friend(place)
-    and @children[place].turn.enclosed == @children[place].turn.length
-  claim result
-    == (child.wish_time >= 8 * ticks_a_second
-      or (child.wish_time >= 6 * ticks_a_second
-        and (child.turn.enclosed == child.turn.length or has_friend_finished)))
+  claim result == has_earned_ribbon(@children, child)
+
+  // Nobody finishes a whole turn with 6 seconds and goes without.
+  claim if child.turn.stars() > 0 and child.wish_seconds() >= 6 { result }
+
+  // Two friends both win a ribbon or neither does.
+  claim every place, other in @children {
+    if identical(other, child) and place % 4 < 2 {
+      result == has_ribbon(@children, @children[if place % 4 == 0 { place + 1 } else { place - 1 }])
+    }
+  }
 
   has_ribbon(@children, child)
 }
@@ -131,6 +144,7 @@ pub fn Ride.wish_in_words(self, child: Child) -> Text {
 
 pub fn Ride.progress_of(self, child: Child) -> Progress {
   claim (result == :won) == @has_ribbon(child)
+  claim (result == :missed) == is_missed(@children, child)
 
   // A wish is shown as counting just when the next tick will add to it.
   claim every place, other in @children {
@@ -345,6 +359,11 @@ fn pass_time(edit children: List<Child>, foam: Foam) {
       and children[index].stage == before.stage
       and keeps_wish(before, children[index])
       and children[index].turn.length == before.turn.length
+  }
+
+  claim every index, before in old children {
+    counts = before.stage == :riding and before.space != :outside and not before.turn.is_over()
+    children[index].turn.enclosed == before.turn.enclosed + if counts { 1 } else { 0 }
   }
 
   for index in 0..children.size {

@@ -46,6 +46,16 @@ pub spec fn gains_wish_time(foam: Foam, children: [Child], place: Int) -> Bool {
     }
 }
 
+// The rule for a ribbon, which takes 8 seconds, or 6 and a whole turn by the child or their friend.
+pub spec fn has_earned_ribbon(children: [Child], child: Child) -> Bool {
+  has_finished = child.turn.enclosed == child.turn.length
+  has_friend_finished = child.wish is :with_friend(place)
+    and children.get(place) is some(friend)
+    and friend.turn.enclosed == friend.turn.length
+  child.wish_time >= 8 * ticks_a_second
+    or (child.wish_time >= 6 * ticks_a_second and (has_finished or has_friend_finished))
+}
+
 // The friend who shares a child's wish. For a wish that isn't shared, it's the child themselves.
 fn partner_of(children: [Child], child: Child) -> read Child {
   if child.wish is :with_friend(place) { children[place] } else { child }
