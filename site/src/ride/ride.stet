@@ -263,6 +263,10 @@ pub fn Ride.tick(edit self, sponge: Vector? = none) -> ignorable List<Event> {
   @foam.seep()
   @foam.move()
   locate(edit @children, @foam)
+  prove every place, before in old @children {
+    @children[place].wish_time == before.wish_time + (if counting[place] { 1 } else { 0 })
+  }
+
   events
 }
 
@@ -364,6 +368,11 @@ fn pass_time(edit children: List<Child>, foam: Foam) {
   claim every index, before in old children {
     counts = before.stage == :riding and before.space != :outside and not before.turn.is_over()
     children[index].turn.enclosed == before.turn.enclosed + if counts { 1 } else { 0 }
+  }
+
+  claim every index, before in old children {
+    (before.stage == :riding and before.turn.is_over())
+      or has_spent_tick(before, children[index].turn, mood_of(foam, old children, before))
   }
 
   for index in 0..children.size {
