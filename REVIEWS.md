@@ -57,3 +57,63 @@ complained.
   and one on its side.
 
 Sounds and other browsers weren't tried.
+
+## 2027-01-09, a second look, at 8acae91
+
+Two small bugs were found, both in what the page shows, and both were seen on the built page in
+Chromium. Nothing new was wrong in the rules, the scores or the records. The bug above is still open.
+
+### Bug: in high contrast, the soap and comfort bars are blank
+
+**Input.** Turn on forced colors, which is what a Windows contrast theme does. This review used
+Chromium's emulation of `forced-colors: active`, both light and dark. Open `?raft=1`, start Lantern
+finale and wait 20 seconds.
+
+**The right answer.** The booth shows a full bucket of soap, and Wren's comfort at 20% beside Femi's
+at 81%. A player needs these to choose whom to help, and nothing else on the screen gives them.
+
+**What it did.** There's nothing beside "Soap", and the whole Comfort column is empty. The rest of
+the booth can be read.
+
+### Bug: the pool and the fairground vanish after the browser resets its graphics
+
+**Input.** In a Chromium whose canvases are drawn by its GPU process, open `?raft=1` and start
+Morning paddle. Then make that process restart, as a graphics driver's reset does. This review sent
+the DevTools command `Browser.crashGpuProcess`, with the flags `--use-angle=swiftshader
+--enable-unsafe-swiftshader --enable-gpu-rasterization --ignore-gpu-blocklist`.
+
+**The right answer.** The whole picture comes back, since the browser restores both canvases.
+
+**What it did.** The foam and the children come back on a plain dark ground. The water, the rim, the
+boardwalk and the tents are gone, so a player can't see where the pool ends. They're still gone in
+the next ride, and return when the window is resized. The ride itself carries on.
+
+### For the owner to decide
+
+- **Names and tags are tiny in a small window that's nearly square.** At 700 by 690, the pool is 364
+  pixels wide and its names are in 5-pixel type. A phone with a pool of the same width gets 8.
+- **A tap of Rewet can cost more than a bubble.** README.md says that it takes "a little soap". On
+  the rules, a tap on the middle of a red wall usually took 60% of a bubble's price, and one in 25
+  took more than a bubble. The most was over one and a half, since it wets every wall in its reach.
+- **M does nothing during a pause,** though the pause's own list of keys gives it.
+
+### What else was tried
+
+- **The moments after a move,** in about 6,600 whole rides on the rules. After 50,000 presses on
+  complaining children, none slipped out of the new bubble in its first second, though 44 of those
+  bubbles lost a wall to a burst. In 650,000 trial pops, no child outside the two merged spaces
+  changed cells. No crushed child's burst put a cozy one in the water, no thread hung for ten
+  seconds, and no child landed on another.
+- **Random play on the page,** with all three tools, N and pauses, for 17 Lantern finales at a
+  phone's size. In 7,300 frames, no two pieces of text in the pool overlapped, the tags agreed with
+  the booth, and nothing panicked.
+- **The ticket.** Its fourth case was right, and so was the first case's tally at 30, 50, 75 and 144
+  frames a second.
+- **Sounds.** Tones are played once a ride starts, even if the browser blocked the first one on the
+  welcome, and none while muted. They were counted, and not heard.
+- **Saved records** that were from before wishes, were cut short or named an unknown ride. Whatever
+  could be read was kept, and the text that was cut short was set aside.
+- **The controls and the screen.** Double clicks on Pause, Leave this ride and All rides, a pause in
+  the middle of a held press, capital letters, reduced motion and a very wide window did no harm.
+
+Other browsers and a real screen reader weren't tried.
