@@ -1,10 +1,12 @@
 import test_tabs { css, role, wait }
 import ./draw/shapes
 import ./playing {
-  clear_place_on, click_at, color_of, is_painted, labels_after, pixel_of, point_to, ride_after,
-  soap_percent, start_ride,
+  clear_place_on, click_at, color_of, is_painted, labels_after, mood_shown, pixel_of, point_to,
+  ride_after, soap_percent, start_ride,
 }
 import ./ride/ride { Ride }
+import ./ride/riding { run }
+import ./ride/rim { child_named, taps_that_corner_teo }
 
 with test_tabs
 
@@ -21,6 +23,32 @@ test "a click on a child who's outside encloses them, and starts their turn" {
   expect soap_percent(tab) == 86
   wait(2.5s)
   expect tab.texts(css(".mood"))[3] == "Cozy" and tab.texts(css(".seconds"))[3] == "33 s"
+}
+
+test "a click on a child who was pushed to the rim leaves them in a cell" {
+  set_time_limit(180s)
+  tab = start_ride(:evening, raft: 113)
+  var ride = Ride(:evening, 113), now = 0
+  for (name, second) in taps_that_corner_teo {
+    wait(1s * (second - now))
+    run(edit ride, second - now)
+    now = second
+    at = child_named(ride, name).at
+    click_at(tab, at)
+    expect tab.texts(role(:status)).all(advice => advice.is_empty())
+    ride.start_blowing(at)
+    ride.stop_blowing()
+  }
+
+  expect mood_shown(tab, "Teo") != "Outside"
+}
+
+test "a click on the boardwalk, far from any child, is refused and takes no soap" {
+  set_time_limit(120s)
+  tab = start_ride(:morning)
+  wait(2s)
+  click_at(tab, Vector { y: -363.0 })
+  expect tab.texts(role(:status)) == ["Bubbles only form in the pool."] and soap_percent(tab) == 100
 }
 
 test "holding goes on using soap, and letting go stops it" {

@@ -1,5 +1,5 @@
 import test_tabs { css, role, wait }
-import ./playing { color_of, open_fair, point_to, soap_percent, start_ride }
+import ./playing { color_of, mood_shown, open_fair, point_to, soap_percent, start_ride }
 
 with test_tabs
 
@@ -22,6 +22,24 @@ test "a child can be rescued with the keyboard alone" {
   tab.press("space")
   wait(2s)
   expect tab.texts(css(".mood"))[3] == "Cozy"
+}
+
+test "N and Space leave a child who was pushed to the rim in a cell" {
+  set_time_limit(180s)
+  tab = start_ride(:evening, raft: 3)
+  wait(12s)
+  for seconds_to_next in [3, 6, 3, 6, 3] {
+    tab.press("n")
+    tab.key_down("space")
+    wait(2.75s)
+    tab.key_up("space")
+    wait(1s * seconds_to_next - 2.75s)
+  }
+
+  tab.press("n")
+  tab.press("space")
+  expect mood_shown(tab, "Hana") != "Outside"
+  expect tab.texts(role(:status)).all(advice => advice.is_empty())
 }
 
 test "Space says why it does nothing before the player has aimed" {

@@ -1,4 +1,4 @@
-// What the page tests share. Each opens raft 1, so that it can work out the same ride by itself.
+// What the page tests share. Most open raft 1, so that they can work out the same ride.
 import test_tabs { BrowserTab, TestColor, css, open_tab, wait }
 import ./draw/layout { Labels, lay_out_labels }
 import ./draw/shapes { gold }
@@ -9,14 +9,14 @@ import ./ride/riding { run, wall_between }
 import ./vector { Vector }
 
 // Four frames a second is the least at which the ride keeps up with the clock.
-pub fn open_fair() -> BrowserTab {
-  tab = open_tab("/?raft=1")
+pub fn open_fair(raft: Int = 1) -> BrowserTab {
+  tab = open_tab("/?raft={raft}")
   tab.set_frame_rate(4)
   tab
 }
 
-pub fn start_ride(plan: Plan) -> BrowserTab {
-  tab = open_fair()
+pub fn start_ride(plan: Plan, raft: Int = 1) -> BrowserTab {
+  tab = open_fair(raft)
   tab.click(plan.title)
   tab
 }
@@ -100,6 +100,10 @@ pub fn stars_at(tab: BrowserTab, center: Vector, radius: F64) -> Int {
   [-1.0, -0.5, 0.0, 0.5, 1.0].count(step => {
     is_painted(color_of(tab, center + Vector { x: step * 1.9 * radius }), gold)
   })
+}
+
+pub fn mood_shown(tab: BrowserTab, name: Str) -> Text {
+  tab.texts(css(".mood"))[tab.texts(css(".name")).find(name) else panic("they're in the pool")]
 }
 
 pub fn soap_percent(tab: BrowserTab) -> Int {

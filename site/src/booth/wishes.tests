@@ -78,6 +78,16 @@ test "the results tell a child who was close enough from one who fell short or w
   expect tab.texts(css("h1")) == [stars] and tab.texts(css(".marquee .ribbons")) == [ribbons]
 }
 
+test "a friend who left early shares the ribbon of one who was close enough" {
+  set_time_limit(180s)
+  tab = start_ride(:morning, raft: 42)
+  expect becomes_true(120s, () => tab.is_visible("Same raft again"))
+  expect tab.texts(css(".marquee h1, .marquee .ribbons")) == ["9 of 18 stars", "4 of 6 ribbons"]
+  rui = tab.texts(css(".verdicts strong")).find("Rui") else panic("they're on this raft")
+  expect tab.texts(css(".verdicts li > span"))[rui] == "left early"
+  expect tab.texts(css(".reached"))[rui] == "Close enough · 6 of 8 s"
+}
+
 test "when a friend finishes close enough, the one who's still in the pool wins with them" {
   set_time_limit(180s)
   tab = start_ride(:morning)
