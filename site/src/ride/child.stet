@@ -22,6 +22,9 @@ const elbow_room = 60.0
 const stroll = 0.6
 const dodge = 4.0
 
+// A place where a child can stand, which is never beyond the pool's rim.
+pub type Footing = Vector where it.length() <= pool_radius
+
 // A child who's leaping is still in the air, so their turn hasn't begun.
 pub type Stage = queuing | leaping | riding | done
 
@@ -35,7 +38,7 @@ pub data Child {
   wish_time: WishTime = 0,
   stage: Stage = :queuing,
   since: Int = 0,
-  at: Vector = Vector {},
+  at: Footing = Vector {},
   space: Space = :outside,
 }
 

@@ -286,6 +286,9 @@ pub fn Ride.start_blowing(edit self, aim: Vector) {
     not (old @foam).has(@foam.space_at(child.at))
   }
 
+  // A press on a child is never refused for being beyond the pool.
+  claim if blowing.child_near(old @children, aim) is not none { never fails Refusal.beyond_pool }
+
   child_at = blowing.child_near(@children, aim)?.at
   center = child_at else aim
   if center.length() > pool_radius + 10.0 { fail Refusal.beyond_pool }

@@ -1,8 +1,11 @@
 // Children whom the foam pushes toward the pool's rim.
+import math { tau }
+import random { Rng }
 import ../foam/motion { ticks_a_second }
+import ../vector { Vector }
 import ./child { Child }
 import ./plan { Plan }
-import ./ride { Ride }
+import ./ride { Ride, stand }
 
 // Each has a child's name and the second at which they're tapped, on raft 113's Lantern finale.
 pub const taps_that_corner_teo: List<(Text, Int)> = [
@@ -48,6 +51,49 @@ test "a child who's pushed toward the queue by bubbles that are held on ends up 
 
   expect child_named(ride, "Hana").space != :outside
   run_until(edit ride, 40 * ticks_a_second)
+}
+
+// A child is outside, and a tap on them would be refused even with soap and air to spare.
+fn is_beyond_help(ride: Ride, place: Int) -> Bool {
+  var tapped = copy ride
+  tapped.start_blowing(ride.children[place].at) catch reason {
+    if reason is :no_soap | :pool_full { return false }
+  }
+
+  tapped.children[place].space == :outside
+}
+
+// Holds a bubble on between a child and the raft, just too far off to go round them.
+fn crowd(edit rng: Rng, edit ride: Ride, child: Child) {
+  inward = Vector.polar(child.at.angle() + rng.float() - 0.5, -31.0 - 30.0 * rng.float())
+  ride.start_blowing(child.at + inward) catch _ {}
+}
+
+test "wherever the foam swells toward a child in the water, they stay in the pool and can be helped" {
+  set_time_limit(180s)
+  raft = each(0..4)
+  start = Ride(:evening, raft)
+  var rng = random.new(raft), times_at_rim = 0
+  for _ in 0..10 {
+    var ride = copy start, furthest = 0.0, helpless_ticks = 0
+    stand(edit ride, 0, Vector.polar(rng.float() * tau, 300.0))
+    while ride.ticks < 8 * ticks_a_second and ride.children[0].space == :outside {
+      before = copy ride.children[0]
+      if ride.ticks % 100 == 0 { crowd(edit rng, edit ride, before) }
+      run_until(edit ride, ride.ticks + 1)
+      at = ride.children[0].at
+      furthest = max(furthest, at.length())
+
+      // They never jump, and they're never beyond a tap's help for more than a moment.
+      expect at.distance_to(before.at) < 4.001
+      helpless_ticks = if is_beyond_help(ride, 0) { helpless_ticks + 1 } else { 0 }
+      expect helpless_ticks < ticks_a_second / 4
+    }
+
+    if furthest > 315.0 { times_at_rim += 1 }
+  }
+
+  expect times_at_rim >= 5
 }
 
 test "the rim makes no difference to these rides, which are left alone" {
