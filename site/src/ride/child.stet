@@ -87,8 +87,28 @@ pub fn mood_of(foam: Foam, children: [Child], child: Child) -> Mood {
   mood_in(child.space, room)
 }
 
-// Where a child is after one tick. They never step through a wall.
-pub fn next_position(foam: Foam, children: [Child], child: Child) -> Vector {
+// Where a child is after one tick. They never step over the rim, and only step through a wall when
+// it has cornered them there.
+pub fn next_position(foam: Foam, children: [Child], child: Child) -> Footing {
+  next = if cornering_wall(foam, child) is some(wall) {
+    child.at + (wall - child.at).with_length(dodge)
+  } else {
+    walk(foam, children, child)
+  }
+
+  Footing.of(next) else child.at
+}
+
+// The nearest point of a wall, if a child who's outside has no room to back away from it. Were they
+// to wait at the rim, it could press too close for a bubble to fit round them.
+fn cornering_wall(foam: Foam, child: Child) -> Vector? {
+  if child.space != :outside { return none }
+  wall = foam.shape.films[foam.shape.nearest_wall(child.at)].nearest_to(child.at)
+  refuge = child.at + away_from(wall, child.at, wall_room)
+  if refuge.length() > pool_radius { wall } else { none }
+}
+
+fn walk(foam: Foam, children: [Child], child: Child) -> Vector {
   wish = toward_middle(foam, child) + away_from_others(children, child)
   step = (wish.limited_to(2.0 * stroll) + away_from_walls(foam, child.at)).limited_to(dodge)
   if foam.space_at(child.at + step) == child.space { child.at + step } else { child.at }

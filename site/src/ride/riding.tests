@@ -83,8 +83,8 @@ fn meddle(edit rng: Rng, edit ride: Ride) {
   }
 }
 
-// A child's space changes when it ends or is divided. The only other way is to be squeezed through
-// one of two walls that are closing on them.
+// A child's space changes when it ends or is divided. Unless they're cornered at the rim, the only
+// other way is to be squeezed through one of two walls that are closing on them.
 fn expect_no_slips(before: [Child], cells_before: [Int], after: Ride) {
   for index, child in after.children {
     was = before[index]
