@@ -15,7 +15,7 @@ function standsOut(color, ground) {
 
 const range = (from, size) => Array.from({ length: Math.floor(size) }, (_, step) => from + step + 0.5)
 
-function expectBar(picture, { name, x, y, width, height }, percent) {
+function expectBar(picture, { name, x, y, width, height, percent }) {
   const middle = y + height / 2, ground = picture.colorAt(x - 3, middle)
   const isInked = (across, down) => standsOut(picture.colorAt(across, down), ground)
   const shown = range(x, width).filter(across => range(y, height).some(down => isInked(across, down)))
@@ -30,10 +30,18 @@ function expectBar(picture, { name, x, y, width, height }, percent) {
 }
 
 function findBars() {
-  return [...document.querySelectorAll("progress")].map(bar => ({
+  return [...document.querySelectorAll("progress, meter")].map(bar => ({
     ...bar.getBoundingClientRect().toJSON(),
     name: bar.ariaLabel ?? bar.labels[0].innerText.trim(),
+    percent: 100 * bar.value / bar.max,
   }))
+}
+
+// Checks every bar on the page against its own value, and returns them.
+async function expectBars(tab) {
+  const picture = await tab.look(), bars = await tab.call(findBars)
+  for (const bar of bars) expectBar(picture, bar)
+  return bars
 }
 
 await withTab([], async tab => {
@@ -48,9 +56,18 @@ await withTab([], async tab => {
     await tab.visit("/?raft=1")
     await tab.click("Lantern finale")
     await tab.play(20)
-    const picture = await tab.look(), bars = await tab.call(findBars)
-    for (const [name, percent] of [["Soap", 100], ["Wren's comfort", 20], ["Femi's comfort", 81]]) {
-      expectBar(picture, bars.find(bar => bar.name == name), percent)
+    const percents = new Map((await expectBars(tab)).map(bar => [bar.name, bar.percent]))
+    const names = ["Soap", "Wren's comfort", "Femi's comfort"]
+    assert.deepEqual(names.map(name => percents.get(name)), [100, 20, 81])
+
+    // Bubbles round the pool use the soap up, while the children's comfort rises and falls.
+    let soap
+    for (let step = 0; step < 8; step++) {
+      await tab.play(0.5)
+      await tab.tapPool(290 * Math.cos(step * -0.5), 290 * Math.sin(step * -0.5))
+      soap = (await expectBars(tab)).find(bar => bar.name == "Soap")
     }
+
+    assert.ok(soap.percent < 13, "The soap should be too low for a bubble, which restyles its bar.")
   }
 })

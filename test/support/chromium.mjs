@@ -114,6 +114,17 @@ class Tab {
     await this.play(0)
   }
 
+  // The place is in the pool's own units, from its middle.
+  async tapPool(across, down) {
+    const box = await this.call(() => document.querySelector("#pool").getBoundingClientRect().toJSON())
+    const x = box.x + box.width * (0.5 + across / 800), y = box.y + box.height * (0.5 + down / 800)
+    for (const type of ["mousePressed", "mouseReleased"]) {
+      await this.send("Input.dispatchMouseEvent", { type, x, y, button: "left", clickCount: 1 })
+    }
+
+    await this.play(0)
+  }
+
   texts(selector) {
     return this.call(
       selector => [...document.querySelectorAll(selector)].map(element => element.innerText),
@@ -149,10 +160,12 @@ export async function withTab(flags, test) {
   const chromium = spawn(
     program,
     ["--headless", "--no-sandbox", "--remote-debugging-pipe", `--user-data-dir=${profile}`, ...flags],
-    { stdio: ["ignore", "ignore", "ignore", "pipe", "pipe"], timeout: 300_000 },
+    { stdio: ["ignore", "pipe", "ignore", "pipe", "pipe"], timeout: 300_000 },
   )
 
-  const ended = once(chromium, "exit"), send = connect(chromium)
+  // Its helpers share its output, so that only closes once they've all finished with the profile.
+  chromium.stdout.resume()
+  const ended = once(chromium, "close"), send = connect(chromium)
   const run = async () => {
     const { targetId } = await send("Target.createTarget", { url: "about:blank" })
     const { sessionId } = await send("Target.attachToTarget", { targetId, flatten: true })
@@ -169,7 +182,7 @@ export async function withTab(flags, test) {
   try {
     await Promise.race([run(), ended.then(() => Promise.reject(new Error("Chromium stopped.")))])
   } finally {
-    chromium.kill()
+    send("Browser.close")
     await ended
     server.close()
     rmSync(profile, { recursive: true, force: true, maxRetries: 10 })
