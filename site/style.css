@@ -202,6 +202,11 @@ body { margin: 0; background: var(--night) }
 .booth progress::-webkit-progress-value { height: 100%; background: var(--fill) }
 .booth progress::-moz-progress-bar { background: var(--fill) }
 
+/* High contrast takes away backgrounds, so a bar is outlined and filled in the theme's own ink. */
+@media (forced-colors: active) {
+  .booth progress { --fill: CanvasText; forced-color-adjust: none; border: 1px solid CanvasText; background: Canvas }
+}
+
 .choices { display: grid; grid-template-columns: 1fr 1fr; gap: 0.5rem }
 .choices .primary, .choices .whole { grid-column: span 2 }
 .verdicts { display: grid; gap: 0.3rem }
