@@ -47,9 +47,17 @@ async function expectToSurviveReset(tab, screen) {
 
 await withTab(flags, async tab => {
   await tab.visit("/?raft=1")
+  await expectToSurviveReset(tab, "On the welcome")
   await tab.click("Morning paddle")
   await tab.play(3)
   await expectToSurviveReset(tab, "In a ride")
-  await tab.play(60)
+  await tab.play(3)
+  await tab.click("Pause")
+  await expectToSurviveReset(tab, "In a pause")
+  await tab.click("Carry on")
+  await tab.play(57)
+  await expectToSurviveReset(tab, "At the portrait")
+
+  // This is how the ride ends with no reset.
   assert.deepEqual(await tab.texts(".marquee h1, .marquee .ribbons"), ["7 of 18 stars", "0 of 6 ribbons"])
 })

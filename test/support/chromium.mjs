@@ -132,8 +132,9 @@ class Tab {
     )
   }
 
-  // The window as a person sees it. `colorAt` gives a pixel's red, green and blue.
+  // The window as a person sees it once any fade is over. `colorAt` gives red, green and blue.
   async look() {
+    await this.call(() => document.getAnimations().forEach(animation => animation.finish()))
     const { data } = await this.send("Page.captureScreenshot")
     const bytes = Buffer.from(await this.call(decode, data), "base64")
     const colorAt = (x, y) => {
@@ -160,7 +161,7 @@ export async function withTab(flags, test) {
   const chromium = spawn(
     program,
     ["--headless", "--no-sandbox", "--remote-debugging-pipe", `--user-data-dir=${profile}`, ...flags],
-    { stdio: ["ignore", "pipe", "ignore", "pipe", "pipe"], timeout: 300_000 },
+    { stdio: ["ignore", "pipe", "ignore", "pipe", "pipe"], timeout: 540_000 },
   )
 
   // Its helpers share its output, so that only closes once they've all finished with the profile.
