@@ -1,4 +1,4 @@
-// The two canvases. The fairground is painted once, and the pool over it on every frame.
+// The two canvases. The fairground is painted seldom, and the pool over it on every frame.
 import browser
 import ./draw/bubbles { draw_foam }
 import ./draw/children { covered_by, draw_children }
@@ -65,10 +65,16 @@ fn draw_pool(pen: Pen, time: F64) {
   draw_children(pen, game.ride, time, lettering(), @last_labels)
 }
 
+fn paint_fairground(canvas: HTMLCanvasElement) {
+  pen = fresh_pen(canvas, fairground_width, fairground_height, resolution()) else return
+  draw_fairground(pen)
+}
+
 fn keep_painted(canvas: HTMLCanvasElement) {
+  // A browser that has reset its graphics gives the canvas back blank.
+  canvas.on_contextrestored(_ => paint_fairground(canvas))
   loop {
-    pen = fresh_pen(canvas, fairground_width, fairground_height, resolution()) else return
-    draw_fairground(pen)
+    paint_fairground(canvas)
     await Window.wait_for(["resize"])
   }
 }
