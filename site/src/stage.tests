@@ -100,6 +100,42 @@ test "on a phone, an empty cell's count is left out just while a name, a sign or
   expect shows_count(tab, ride_after(:evening, 27).foam.cells[113].center, [])
 }
 
+// How far along a level line the first and last cream or white places are from each other.
+fn pale_width(tab: BrowserTab, middle: Vector, reach: Int) -> F64 {
+  ends = [-1.0, 1.0].map(side => {
+    List
+        .filled_by(reach, step => F64(reach - step))
+        .first_where(x => is_cream(color_of(tab, middle + Vector { x: side * x })))
+      else 0.0
+  })
+
+  ends[0] + ends[1]
+}
+
+test "in a squarish window, a name and a tag are as large as on a phone whose pool is as wide" {
+  set_time_limit(300s)
+  (first, then, pool, lettering) = each(
+    ((700, 690), (700, 690), 364.0, 1.5),
+    ((364, 800), (364, 800), 364.0, 1.5),
+    ((1280, 800), (700, 690), 364.0, 1.5),
+    ((1280, 800), (1280, 800), 800.0, 1.0),
+    ((390, 800), (390, 800), 390.0, 1.5),
+  )
+  tab = open_fair()
+  tab.resize(first.0, first.1)
+  tab.click("Lantern finale")
+  wait(10s)
+  tab.resize(then.0, then.1)
+  wait(10s)
+  expect tab.bounding_box(css("#pool")).width == pool
+  var ride = ride_after(:evening, 0)
+  wren = labels_after(edit ride, 20, lettering: lettering)[3]
+  expect wren.name == "Wren" and pale_width(tab, wren.tag.center, 66).is_near(84.0 * lettering, 4.0)
+
+  // A name's width depends a little on the browser's font.
+  expect 25.0 <= pale_width(tab, wren.plate.center, 28) / lettering <= 34.0
+}
+
 test "a fast screen doesn't hurry the ride" {
   set_time_limit(180s)
   tab = open_fair()
