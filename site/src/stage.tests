@@ -1,4 +1,5 @@
 import math { pi, tau }
+import random
 import test_tabs { BrowserTab, TestColor, css, wait }
 import ./draw/children { covered_by }
 import ./draw/layout { Patch }
@@ -134,6 +135,34 @@ test "in a squarish window, a name and a tag are as large as on a phone whose po
 
   // A name's width depends a little on the browser's font.
   expect 25.0 <= pale_width(tab, wren.plate.center, 28) / lettering <= 34.0
+}
+
+// Resizes the window, and gives the pool's width in pixels and that of a child's tag in its units.
+fn widths_in(tab: BrowserTab, width: Int, height: Int, child: Vector) -> (Int, F64) {
+  tab.resize(width, height)
+  wait(250ms)
+  pool = tab.bounding_box(css("#pool")).width.round().to_int_clamped()
+  (pool, pale_width(tab, child + Vector { y: -38.0 }, 66))
+}
+
+test "whatever the window's shape, a tag is as large as in a tall one whose pool is as wide" {
+  set_time_limit(300s)
+  tab = start_ride(:morning)
+
+  // The fourth child is alone in the water, so their tag is straight above them at any size.
+  wait(21s)
+  tab.press("p")
+  child = ride_after(:morning, 21).children[3].at
+  var rng = random.new(1)
+  drawn = List.filled_by(10, _ => (600 + rng.below(600), 320 + rng.below(700)))
+  for (width, height) in drawn + [(844, 390), (768, 1024), (690, 700), (700, 700), (360, 640)] {
+    (pool, tag) = widths_in(tab, width, height, child)
+    (tall_pool, tall_tag) = widths_in(tab, pool, 2 * pool, child)
+    expect pool == tall_pool and tag.is_near(tall_tag, 4.0)
+
+    // A tag is never less than 84 wide, and it grows by half as the pool shrinks to a phone's.
+    expect tag >= if pool <= 420 { 122.0 } else { 80.0 }
+  }
 }
 
 test "a fast screen doesn't hurry the ride" {
