@@ -28,11 +28,9 @@ fn resolution() -> F64 {
   (F64(min(width, height)) * window.device_pixel_ratio / pool_view).clamp(0.5, 2.0)
 }
 
-// Words are drawn larger where the pool is small.
-fn lettering() -> F64 {
-  (width, height) = Window.size()
-  (640.0 / F64(min(width, height))).clamp(1.0, 1.5)
-}
+// Words are drawn larger where the pool is small. The booth takes some of the window, so this goes
+// by the pool's own width on the screen.
+fn lettering_on(pool: HTMLCanvasElement) -> F64 { (640.0 / F64(pool.client_width)).clamp(1.0, 1.5) }
 
 // The time for colors and gestures that are only decoration, which stand still for anyone who has
 // asked for less motion.
@@ -40,29 +38,29 @@ fn decoration_time() -> F64 {
   if Window.matches_media("(prefers-reduced-motion: reduce)") { 0.0 } else { game.time }
 }
 
-fn draw_scene(pen: Pen) {
+fn draw_scene(pen: Pen, lettering: F64) {
   time = decoration_time()
   if game.portrait is some(portrait) {
     draw_portrait(pen, portrait, time)
   } else {
-    draw_pool(pen, time)
+    draw_pool(pen, time, lettering)
   }
 }
 
-fn draw_pool(pen: Pen, time: F64) {
+fn draw_pool(pen: Pen, time: F64, lettering: F64) {
   claim draw_seepage called and draw_side_counts called
 
-  @last_labels = lay_out_labels(game.ride, lettering(), @last_labels)
-  covered = covered_by(game.ride, @last_labels, lettering())
+  @last_labels = lay_out_labels(game.ride, lettering, @last_labels)
+  covered = covered_by(game.ride, @last_labels, lettering)
   draw_foam(pen, game.ride.foam, time)
   draw_seepage(pen, game.ride.foam, time)
-  draw_side_counts(pen, game.ride.foam, game.ride.children, covered, lettering())
+  draw_side_counts(pen, game.ride.foam, game.ride.children, covered, lettering)
   for spray in game.sprays { draw_spray(pen, spray, game.time) }
   if hand.aim is some(aim) and game.is_running {
     draw_tool(pen, game.ride, hand.tool, aim, hand.is_pressing, time)
   }
 
-  draw_children(pen, game.ride, time, lettering(), @last_labels)
+  draw_children(pen, game.ride, time, lettering, @last_labels)
 }
 
 fn paint_fairground(canvas: HTMLCanvasElement) {
@@ -82,7 +80,9 @@ fn keep_painted(canvas: HTMLCanvasElement) {
 fn animate(canvas: HTMLCanvasElement) {
   var last_frame = await Window.next_frame()
   loop {
-    if fresh_pen(canvas, pool_view, pool_view, resolution()) is some(pen) { draw_scene(pen) }
+    if fresh_pen(canvas, pool_view, pool_view, resolution()) is some(pen) {
+      draw_scene(pen, lettering_on(canvas))
+    }
 
     now = await Window.next_frame()
     seconds = min((now - last_frame) / 1000.0, longest_frame)

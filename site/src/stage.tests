@@ -165,6 +165,14 @@ test "whatever the window's shape, a tag is as large as in a tall one whose pool
   }
 }
 
+test "a window that leaves no room for the pool doesn't stop the ride" {
+  set_time_limit(120s)
+  tab = start_ride(:morning)
+  tab.resize(330, 300)
+  wait(3.5s)
+  expect tab.texts(css(".seconds")) == ["23 s", "24 s"]
+}
+
 test "a fast screen doesn't hurry the ride" {
   set_time_limit(180s)
   tab = open_fair()
