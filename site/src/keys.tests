@@ -164,3 +164,32 @@ test "the sound can be muted by key or by button, and that's remembered" {
   tab.click("Mute")
   expect tab.attribute("Mute", "aria-pressed") == "false"
 }
+
+test "M mutes during a pause, which goes on, and that's remembered" {
+  set_time_limit(120s)
+  tab = start_ride(:morning)
+  tab.press("p")
+  tab.press("m")
+  expect tab.is_visible("Paused")
+  tab.press("p")
+  expect not tab.is_visible("Paused") and tab.attribute("Mute", "aria-pressed") == "true"
+  tab.reload()
+  tab.click("Morning paddle")
+  expect tab.attribute("Mute", "aria-pressed") == "true"
+}
+
+test "during a pause, two presses of M leave the sound as it was, and holding it is one press" {
+  set_time_limit(120s)
+  tab = start_ride(:morning)
+  tab.press("p")
+  tab.press("m")
+  tab.press("m")
+  tab.press("p")
+  expect tab.attribute("Mute", "aria-pressed") == "false"
+  tab.press("p")
+  tab.key_down("m")
+  for _ in 0..3 { tab.key_repeat("m") }
+  tab.key_up("m")
+  tab.press("p")
+  expect tab.attribute("Mute", "aria-pressed") == "true"
+}
