@@ -193,3 +193,36 @@ test "during a pause, two presses of M leave the sound as it was, and holding it
   tab.press("p")
   expect tab.attribute("Mute", "aria-pressed") == "true"
 }
+
+// Whether the ride is still paused, and whether Mute is then on. A new key needs a row here.
+table after_key_in_pause(action: Action) -> (Bool, Str) {
+  :choose(_)    => (true, "false")
+  :aim_at_child => (true, "false")
+  :mute         => (true, "true")
+  :pause        => (false, "false")
+}
+
+test "each key that the pause lists does its job there or waits for the ride, whatever has the focus" {
+  set_time_limit(300s)
+  command = commands[each(0..commands.size)]
+  tab = start_ride(:morning)
+  tab.click("Pop")
+  wait(1.25s)
+  tab.press("p")
+  tab.press_in(each("Carry on", "Leave this ride"), command.keys)
+  (is_paused, is_muted) = after_key_in_pause(command.id)
+  expect tab.is_visible("Paused") == is_paused
+  if is_paused { tab.click("Carry on") }
+  expect tab.attribute("Mute", "aria-pressed") == is_muted
+  expect tab.attribute(css(".tools [aria-pressed=true]"), "aria-label") == "Pop"
+}
+
+test "M works in How to play too, which has the same list of keys" {
+  set_time_limit(120s)
+  tab = open_fair()
+  tab.click("How to play")
+  tab.press("m")
+  tab.click("Got it")
+  tab.click("Morning paddle")
+  expect tab.attribute("Mute", "aria-pressed") == "true"
+}
