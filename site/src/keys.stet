@@ -42,6 +42,16 @@ pub fn hear_shortcut(event: KeyEvent) {
   }
 }
 
+// A dialog keeps its keys from the page. The tools and the aim wait for the ride.
+pub fn hear_shortcut_in_pause(event: KeyEvent) {
+  if event.repeat { return }
+  match @listener.press(event, commands) else return {
+    :choose(_) | :aim_at_child => {}
+    :mute => sound.toggle()
+    :pause => game.resume()
+  }
+}
+
 // The pool takes the focus, so that Space uses the tool there.
 fn aim_at_child() {
   if game.ride.least_comfortable() is some(child) { hand.aim_at(child.at) }

@@ -24,7 +24,7 @@ pub view Help() {
     class="help"
     aria-label="How to play"
     on.close={game.resume()}
-    on.keydown={resume_on_p(event)}
+    on.keydown={keys.hear_shortcut_in_pause(event)}
   >
     <h2>
       if @is_riding { "Paused" } else { "How to play" }
@@ -49,10 +49,6 @@ pub view Help() {
       }
     </footer>
   </Dialog>
-}
-
-fn resume_on_p(event: KeyEvent) {
-  if shortcuts.keys_of(event) == "p" and not event.repeat { game.resume() }
 }
 
 view Advice() {
