@@ -173,6 +173,23 @@ test "a window that leaves no room for the pool doesn't stop the ride" {
   expect tab.texts(css(".seconds")) == ["23 s", "24 s"]
 }
 
+test "resizing the window and muting change nothing in how a ride goes" {
+  set_time_limit(180s)
+  tab = start_ride(:morning)
+  for (width, height) in [(700, 690), (364, 800), (1280, 800)] {
+    wait(10s)
+    tab.resize(width, height)
+    tab.press("m")
+  }
+
+  wait(35s)
+  turns = ride_after(:morning, 65).children.map(child => child.turn)
+  expect tab.texts(css("h1")) == ["7 of 18 stars"]
+  for place, reason in tab.texts(css(".reason")) {
+    expect reason.starts_with("{turns[place].cozy_percent()}% cozy")
+  }
+}
+
 test "a fast screen doesn't hurry the ride" {
   set_time_limit(180s)
   tab = open_fair()
