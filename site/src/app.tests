@@ -158,6 +158,23 @@ test "the results name the raft, and it can be ridden again though the address n
   expect glimpse(tab) != first
 }
 
+test "if the address's raft isn't a number, the game chooses one, which can be ridden again" {
+  set_time_limit(240s)
+  tab = open_tab("/?raft=soap")
+  tab.set_frame_rate(4)
+  tab.click("Morning paddle")
+  expect becomes_true(120s, () => tab.is_visible("Same raft again"))
+  first = tab.texts(css(".eyebrow, .verdicts li"))
+  raft = (first[0].strip_prefix("Morning paddle · Raft ") else "").to_int()
+    else panic("the results don't name the raft")
+  expect tab.texts(css(".verdicts strong"))
+    == Ride(:morning, raft).children.map(child => child.name)
+  tab.click("Same raft again")
+  expect tab.texts(css(".tally dd")) == ["6", "0", "0", "0"]
+  expect becomes_true(120s, () => tab.is_visible("Same raft again"))
+  expect tab.texts(css(".eyebrow, .verdicts li")) == first
+}
+
 test "a record is kept if the player leaves while the last child is floating away" {
   set_time_limit(180s)
   tab = start_ride(:morning)

@@ -1,8 +1,8 @@
 import test_tabs { css, role, wait }
 import ./draw/shapes
 import ./playing {
-  clear_place_on, click_at, color_of, is_painted, labels_after, mood_shown, pixel_of, point_to,
-  ride_after, soap_percent, start_ride,
+  clear_place_on, click_at, color_of, is_painted, labels_after, mood_shown, open_fair, pixel_of,
+  point_to, ride_after, soap_percent, start_ride,
 }
 import ./ride/ride { Ride }
 import ./ride/riding { run }
@@ -194,4 +194,27 @@ test "the eighth bubble in a row is refused for want of soap" {
   for step in 0..8 { click_at(tab, Vector.polar(F64(step) * 0.7, 300.0)) }
   expect tab.texts(role(:status)) == ["Not enough soap. The bucket refills by itself."]
   expect soap_percent(tab) == 6
+}
+
+test "on the welcome, the hand holds the pin, and the tools' keys do nothing" {
+  set_time_limit(120s)
+  tab = open_fair()
+  click_at(tab, Vector { x: -395.0, y: -395.0 })
+  expect tab.texts(role(:status)) == ["Aim at a wall to pop it."]
+  wait(3s)
+  expect not tab.has_text(css("body"), "Aim at a wall")
+  tab.press("2")
+  tab.click("Morning paddle")
+  expect tab.attribute(css(".tools [aria-pressed=true]"), "aria-label") == "Blow"
+}
+
+test "the tool that was chosen is kept for the next ride, whose tally starts afresh" {
+  set_time_limit(120s)
+  tab = start_ride(:morning)
+  tab.press("3")
+  tab.press("p")
+  tab.click("Leave this ride")
+  tab.click("Afternoon rush")
+  expect tab.attribute(css(".tools [aria-pressed=true]"), "aria-label") == "Rewet"
+  expect tab.texts(css(".tally dd")) == ["12", "0", "0", "0"]
 }

@@ -1,4 +1,4 @@
-import test_tabs { becomes_true, css, open_tab, wait }
+import test_tabs { BrowserTab, becomes_true, css, open_tab, wait }
 import ../ride/riding { run }
 import ../playing { click_at, open_fair, start_ride, unite_friends }
 
@@ -107,6 +107,51 @@ test "when a friend finishes close enough, the one who's still in the pool wins 
   expect tab.texts(css(".tally .ribbons")) == ["2"]
   tab.resize(320, 568)
   expect not tab.overflows_horizontally(css(".booth"))
+}
+
+// What the results say of one child: their stars, the reason for those, their wish and how it went.
+fn verdict_on(tab: BrowserTab, name: Str) -> List<Text> {
+  place = tab.texts(css(".verdicts strong")).find(name) else panic("they're on this raft")
+  [".verdicts li > span", ".reason", ".words", ".reached"].map(part => tab.texts(css(part))[place])
+}
+
+test "two friends who both finish with seven seconds are both close enough" {
+  set_time_limit(180s)
+  tab = start_ride(:morning, raft: 10)
+  expect becomes_true(120s, () => tab.is_visible("Same raft again"))
+  expect tab.texts(css(".marquee h1, .marquee .ribbons")) == ["8 of 18 stars", "2 of 6 ribbons"]
+  for (name, wish) in [("Pia", "With Yara"), ("Yara", "With Pia")] {
+    expect verdict_on(tab, name)
+      == ["★★★", "100% cozy · No trouble", wish, "Close enough · 7 of 8 s"]
+  }
+}
+
+test "a child who wins by their friend's whole turn keeps the ribbon when they leave early" {
+  set_time_limit(300s)
+  tab = start_ride(:evening, raft: 8)
+  wait(51s)
+  names = tab.texts(css(".name"))
+  kofi = names.find("Kofi") else panic("Kofi has left the pool")
+  expect not names.has("Pia") and tab.texts(css(".words"))[kofi] == "With Pia"
+  expect tab.texts(css(".reached"))[kofi] == "Close enough · 7 of 8 s"
+  expect becomes_true(120s, () => tab.is_visible("Same raft again"))
+  expect verdict_on(tab, "Kofi") is ["left early", _, "With Pia", "Close enough · 7 of 8 s"]
+  expect verdict_on(tab, "Pia")[0].starts_with("★")
+  expect tab.texts(css(".marquee h1, .marquee .ribbons")) == ["10 of 60 stars", "7 of 20 ribbons"]
+
+  // This is the last ride, so there's no next one.
+  expect tab.texts(css(".choices button"))
+    == ["Ride again", "Same raft again", "All rides", "Save the portrait"]
+}
+
+test "two friends who both leave early with seven seconds are both shown as missed" {
+  set_time_limit(300s)
+  tab = start_ride(:afternoon, raft: 19)
+  expect becomes_true(180s, () => tab.is_visible("Same raft again"))
+  expect verdict_on(tab, "Dev") is ["left early", _, "With Quin", "Missed · 7 of 8 s"]
+  expect verdict_on(tab, "Quin") is ["left early", _, "With Dev", "Missed · 7 of 8 s"]
+  expect tab.texts(css(".marquee h1, .marquee .ribbons")) == ["6 of 36 stars", "0 of 12 ribbons"]
+  expect tab.is_visible("Next: Lantern finale")
 }
 
 test "How to play explains each wish, and opens at its top on a small phone" {
