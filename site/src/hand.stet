@@ -9,6 +9,15 @@ pub table Tool | label: Str | hint: Str {
   rewet        | "Rewet"    | "Rub gold and red walls before they burst. Wet walls leak less too."
 }
 
+table advice_on(refusal: Refusal) -> Str {
+  :beyond_pool => "Bubbles only form in the pool."
+  :no_soap     => "Not enough soap. The bucket refills by itself."
+  :no_room     => "There's no room for a bubble there."
+  :pool_full   => "The pool is full. Pop an outer wall to make room."
+  :last_two    => "The last two bubbles hold each other up, and can't be popped."
+  :no_wall     => "Aim at a wall to pop it."
+}
+
 var chosen = Tool.blow
 
 // The bubbles behind the welcome can be popped for fun.
@@ -18,7 +27,7 @@ pub var aim: Vector? = none
 pub var is_pressing = false
 
 // Why the last press did nothing.
-pub var refusal: Refusal? = none
+pub var advice: Text? = none
 
 pub fn choose(tool: Tool) {
   release()
@@ -32,13 +41,13 @@ pub fn press() {
 
   if @is_pressing or not game.is_running { return }
   at = @aim else {
-    explain(:no_aim)
+    advise("Aim with the arrow keys first.")
     return
   }
 
   @is_pressing = true
-  @refusal = none
-  use_tool(at) catch reason { explain(reason) }
+  @advice = none
+  use_tool(at) catch refusal { advise(advice_on(refusal)) }
 }
 
 fn use_tool(at: Vector) {
@@ -55,7 +64,7 @@ pub fn keep_pressing() {
 
   if not game.is_running { release() }
   if @is_pressing and @tool == :rewet and @aim is some(at) {
-    game.rewet(at) catch reason { explain(reason) }
+    game.rewet(at) catch refusal { advise(advice_on(refusal)) }
   }
 }
 
@@ -65,10 +74,10 @@ pub fn release() {
   game.stop_blowing()
 }
 
-action explain(reason: Refusal) {
+action advise(words: Text) {
   restart if running
 
-  @refusal = reason
+  @advice = words
   await sleep(2.5s)
-  @refusal = none
+  @advice = none
 }

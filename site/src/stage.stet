@@ -105,7 +105,7 @@ pub view Stage() {
       <Pool/>
     </div>
     <p class="advice" role="status">
-      if hand.refusal is some(refusal) { {refusal.advice} }
+      if hand.advice is some(advice) { {advice} }
     </p>
   </div>
 }

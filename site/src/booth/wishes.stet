@@ -5,13 +5,21 @@ import ../game
 import ../ride/child { Child }
 import ../ride/wish { Wish, ribbon_seconds }
 
+fn in_words(wish: Wish, children: [Child]) -> Text {
+  match wish {
+    :with_friend(place) => "With {children[place].name}"
+    :six_sides => "Six sides"
+    :tucked_in => "Tucked in"
+  }
+}
+
 pub view WishLine(child: Child) {
   live progress = game.ride.progress_of(child)
   live seconds = "{child.wish_seconds()} of {ribbon_seconds} s"
 
   <p class="wish {@progress.name}">
     <WishIcon wish={child.wish}/>
-    <span class="words">{game.ride.wish_in_words(child)}</span>
+    <span class="words">{in_words(child.wish, game.ride.children)}</span>
     if @progress == :won { <Icon name={icons.award}/> }
     <span class="reached">
       match @progress {

@@ -23,14 +23,6 @@ pub fn Ride.has_ribbon(self, child: Child) -> Bool {
   has_ribbon(@children, child)
 }
 
-pub fn Ride.wish_in_words(self, child: Child) -> Text {
-  match child.wish {
-    :with_friend(place) => "With {@children[place].name}"
-    :six_sides => "Six sides"
-    :tucked_in => "Tucked in"
-  }
-}
-
 pub fn Ride.progress_of(self, child: Child) -> Progress {
   claim (result == :won) == @has_ribbon(child)
   claim (result == :missed) == is_missed(@children, child)

@@ -5,15 +5,7 @@ part of ride
 const pin_reach = 26.0
 
 // Why a tool did nothing.
-pub table Refusal | advice: Str {
-  beyond_pool     | "Bubbles only form in the pool."
-  no_soap         | "Not enough soap. The bucket refills by itself."
-  no_room         | "There's no room for a bubble there."
-  pool_full       | "The pool is full. Pop an outer wall to make room."
-  last_two        | "The last two bubbles hold each other up, and can't be popped."
-  no_wall         | "Aim at a wall to pop it."
-  no_aim          | "Aim with the arrow keys first."
-}
+pub type Refusal = beyond_pool | no_soap | no_room | pool_full | last_two | no_wall
 
 // Starts a bubble, which goes on growing until `stop_blowing`.
 pub fn Ride.start_blowing(edit self, aim: Vector) {
