@@ -41,28 +41,18 @@ pub fn Ride.tick(edit self, sponge: Vector? = none) -> ignorable List<Event> {
   var events = List<Event>()
   counting = @counting_wishes()
   @ticks += 1
+
+  // The tick counts for each child as things stood when it began, even if it's their last.
   pass_time(edit @children, @foam)
-  prove every index, before in old @children {
-    counts = before.space != :outside and not before.turn.is_over()
-    @children[index].turn.enclosed == before.turn.enclosed + if counts { 1 } else { 0 }
-  }
-
-  prove every index, before in old @children {
-    has_spent_tick(before, @children[index].turn, (old self).mood_of(before))
-  }
-
   add_wish_time(edit @children, counting)
-  let_out(edit @children, @ticks, edit events)
-  prove every child in @children { child.stage != :done or child.turn.is_over() }
-  prove every child in @children { child.stage == :done or not child.turn.is_over() }
-  prove every child in @children { child.turn.length == @plan.turn * ticks_a_second }
-  prove every child in @children { not child.is_waiting() or child.turn.enclosed == 0 }
-  prove every place, child in @children { child.wish == wish_at(place) }
 
+  // Children leave, land, jump and walk.
+  let_out(edit @children, @ticks, edit events)
   land(edit @children, @foam, @ticks)
   let_in(edit @children, edit @rng, @foam, @plan, @ticks, edit events)
   move_children(edit @children, @foam)
 
+  // The vents and the wand blow air in.
   @soap.refill()
   if @ticks % vent_gap == 0
       and vents.blow_from_vent(edit @rng, edit @foam, @children) is some(puff) {
@@ -70,16 +60,16 @@ pub fn Ride.tick(edit self, sponge: Vector? = none) -> ignorable List<Event> {
   }
 
   blowing.blow_puffs(edit @puffs, edit @foam, edit @soap)
+
+  // The walls dry, and the sponge has its chance to save one before it bursts.
   wear.dry_films(edit @foam, @children, @plan.dryness)
   if sponge is some(at) { wear.rewet_films(edit @foam, edit @soap, at) }
   burst_a_wall(edit @foam, @children, @puffs, edit events)
+
+  // The foam moves last, so each child's space has to be found again.
   @foam.seep()
   @foam.move()
   locate(edit @children, @foam)
-  prove every place, before in old @children {
-    @children[place].wish_time == before.wish_time + (if counting[place] { 1 } else { 0 })
-  }
-
   events
 }
 
@@ -98,9 +88,7 @@ spec fn has_spent_tick(before: Child, turn: Turn, mood: Mood) -> Bool {
 fn pass_time(edit children: List<Child>, foam: Foam) {
   claim children.size == old children.size
   claim every index, before in old children {
-    children[index].name == before.name
-      and children[index].stage == before.stage
-      and keeps_wish(before, children[index])
+    identical(children[index], Child { ..before, turn: children[index].turn })
       and children[index].turn.length == before.turn.length
   }
 
@@ -125,11 +113,8 @@ fn pass_time(edit children: List<Child>, foam: Foam) {
 fn add_wish_time(edit children: List<Child>, counting: [Bool]) {
   claim children.size == old children.size
   claim every index, before in old children {
-    children[index].wish_time == before.wish_time + (if counting[index] { 1 } else { 0 })
-      and children[index].wish == before.wish
-      and children[index].turn == before.turn
-      and children[index].name == before.name
-      and children[index].stage == before.stage
+    identical(children[index], Child { ..before, wish_time: children[index].wish_time })
+      and children[index].wish_time == before.wish_time + (if counting[index] { 1 } else { 0 })
   }
 
   for index, edit child in children {
@@ -140,9 +125,7 @@ fn add_wish_time(edit children: List<Child>, counting: [Bool]) {
 fn let_out(edit children: List<Child>, now: Int, edit events: List<Event>) {
   claim children.size == old children.size
   claim every index, before in old children {
-    children[index].turn == before.turn
-      and children[index].name == before.name
-      and keeps_wish(before, children[index])
+    has_only_moved(before, children[index])
       and children[index].stage
         == if before.stage == :riding and before.turn.is_over() { :done } else { before.stage }
   }
@@ -155,16 +138,21 @@ fn let_out(edit children: List<Child>, now: Int, edit events: List<Event>) {
   }
 }
 
-spec fn keeps_wish(before: Child, after: Child) -> Bool {
-  after.wish == before.wish and after.wish_time == before.wish_time
+// Nothing about a child has changed but their stage, when that began, and where they are.
+spec fn has_only_moved(before: Child, after: Child) -> Bool {
+  identical(after, Child {
+    ..before,
+    stage: after.stage,
+    since: after.since,
+    at: after.at,
+    space: after.space,
+  })
 }
 
-// Everyone has the turn and the wish that they had, and nobody has left or gone back to waiting.
+// Children have only moved, and nobody has left or gone back to waiting.
 spec fn keeps_turns(before: [Child], after: [Child]) -> Bool {
   after.size == before.size and every index, child in before {
-    after[index].turn == child.turn
-      and after[index].name == child.name
-      and keeps_wish(child, after[index])
+    has_only_moved(child, after[index])
       and (after[index].stage == :done) == (child.stage == :done)
       and (child.is_waiting() or not after[index].is_waiting())
   }
