@@ -18,6 +18,9 @@ const price_a_tick = 13
 // With more foam than this, there would be no water left for a child to stand in.
 const most_foam = 250000.0
 
+// How far from the pool's middle a bubble can start. The margin lets a press on the rim count.
+pub const blowing_radius = pool_radius + 10.0
+
 // A bubble that's aimed this near to a child is blown round them.
 const child_reach = 30.0
 const least_clearance = 13.0
@@ -43,7 +46,7 @@ pub fn room_for_bubble(foam: Foam, aim: Vector) -> Circle? {
     around = List.filled_by(8, step => aim + Vector.polar(F64(step) * tau / 8.0, offset))
     center = around.max_by(place => foam.shape.clearance(place)) else panic("there are eight")
     clearance = foam.shape.clearance(center)
-    if clearance >= least_clearance and center.length() < pool_radius + 10.0 {
+    if clearance >= least_clearance and center.length() < blowing_radius {
       return Circle { center, radius: (clearance - 13.0).clamp(10.0, 22.0) }
     }
   }

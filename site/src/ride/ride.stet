@@ -3,7 +3,7 @@ import random { Rng }
 import ../foam/film { Film }
 import ../foam/foam { Foam, has_popped }
 import ../foam/knots { End, Space }
-import ../foam/motion { pool_radius, tick_seconds, ticks_a_second }
+import ../foam/motion { tick_seconds, ticks_a_second }
 import ../foam/raft { new_raft }
 import ../vector { Vector }
 import ./blowing { Puff }

@@ -28,7 +28,7 @@ pub fn Ride.start_blowing(edit self, aim: Vector) {
 
   child_at = blowing.child_near(@children, aim)?.at
   center = child_at else aim
-  if center.length() > pool_radius + 10.0 { fail Refusal.beyond_pool }
+  if center.length() > blowing.blowing_radius { fail Refusal.beyond_pool }
   if blowing.is_pool_full(@foam) { fail Refusal.pool_full }
   if @soap.drops < blowing.tap_price { fail Refusal.no_soap }
   bubble = blowing.room_for_bubble(@foam, center) else fail Refusal.no_room
@@ -38,10 +38,10 @@ pub fn Ride.start_blowing(edit self, aim: Vector) {
   cell = blown.blow(bubble) else fail Refusal.no_room
   if child_at is some(at) and blown.space_at(at) != :cell(cell) { fail Refusal.no_room }
   @foam = blown
-  _ = @soap.spend(blowing.tap_price)
-  for edit puff in @puffs { puff.is_held = false }
-  @puffs.push(Puff { cell, owed: blowing.tap_area - @foam.cells[cell].area, is_held: true })
   locate(edit @children, @foam)
+  _ = @soap.spend(blowing.tap_price)
+  @stop_blowing()
+  @puffs.push(Puff { cell, owed: blowing.tap_area - @foam.cells[cell].area, is_held: true })
 }
 
 pub fn Ride.stop_blowing(edit self) {
