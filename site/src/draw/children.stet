@@ -23,10 +23,10 @@ const dial_radius = 24.0
 const name_size = 11.5
 
 table expression_for(mood: Mood) -> Expression {
-  :cozy     => :content
-  :squeezed => :squashed
-  :lost     => :worried
-  :soaked   => :wailing
+  :cozy      => :content
+  :too_tight => :squashed
+  :too_big   => :worried
+  :outside   => :wailing
 }
 
 claim every mood: Mood {
@@ -99,7 +99,7 @@ fn draw_rider(pen: Pen, ride: Ride, child: Child, time: F64) {
   ) called
 
   mood = ride.mood_of(child)
-  if mood == :soaked { draw_ripples(pen, child.at, time) }
+  if mood == :outside { draw_ripples(pen, child.at, time) }
   draw_dial(pen, child, mood)
   draw_figure(pen, child.look, expression_for(mood), child.at, 1.12, time)
 }
@@ -125,9 +125,9 @@ fn draw_labels(pen: Pen, ride: Ride, child: Child, labels: Labels, lettering: F6
   // A child has a tag just when they aren't cozy, and it says what's wrong.
   claim match ride.mood_of(child) {
     :cozy => draw_tag never called
-    :squeezed => draw_tag(words: "Too tight!") called
-    :lost => draw_tag(words: "Too big!") called
-    :soaked => draw_tag(words: "Outside!") called
+    :too_tight => draw_tag(words: "Too tight!") called
+    :too_big => draw_tag(words: "Too big!") called
+    :outside => draw_tag(words: "Outside!") called
   }
 
   claim draw_tag.calls.size <= 1

@@ -81,7 +81,7 @@ pub fn room_in(foam: Foam, children: [Child], cell: Int) -> F64 {
 }
 
 pub fn mood_of(foam: Foam, children: [Child], child: Child) -> Mood {
-  claim (result == :soaked) == (child.space == :outside)
+  claim (result == :outside) == (child.space == :outside)
 
   room = if child.space is :cell(cell) { room_in(foam, children, cell) } else { 0.0 }
   mood_in(child.space, room)
@@ -109,8 +109,8 @@ fn cornering_wall(foam: Foam, child: Child) -> Vector? {
 }
 
 fn walk(foam: Foam, children: [Child], child: Child) -> Vector {
-  wish = toward_middle(foam, child) + away_from_others(children, child)
-  step = (wish.limited_to(2.0 * stroll) + away_from_walls(foam, child.at)).limited_to(dodge)
+  drift = toward_middle(foam, child) + away_from_others(children, child)
+  step = (drift.limited_to(2.0 * stroll) + away_from_walls(foam, child.at)).limited_to(dodge)
   if foam.space_at(child.at + step) == child.space { child.at + step } else { child.at }
 }
 

@@ -17,5 +17,5 @@ test "children in one cell share its room, and those elsewhere take none of it" 
   child = child_in(foam, 1)
   others: List<Child> = [child_in(foam, 2), Child { ..child, space: :outside }]
   moods = [1, 2, 3, 4].map(count => mood_of(foam, List.filled(count, child) + others, child))
-  expect moods == [:lost, :cozy, :cozy, :squeezed]
+  expect moods == [:too_big, :cozy, :cozy, :too_tight]
 }

@@ -77,8 +77,8 @@ spec fn has_spent_tick(before: Child, turn: Turn, mood: Mood) -> Bool {
   if before.stage == :riding {
     turn.cozy == before.turn.cozy + (if mood == :cozy { 1 } else { 0 })
       and turn.outside == before.turn.outside + (if before.space == :outside { 1 } else { 0 })
-      and turn.squeezed == before.turn.squeezed + (if mood == :squeezed { 1 } else { 0 })
-      and turn.lost == before.turn.lost + (if mood == :lost { 1 } else { 0 })
+      and turn.too_tight == before.turn.too_tight + (if mood == :too_tight { 1 } else { 0 })
+      and turn.too_big == before.turn.too_big + (if mood == :too_big { 1 } else { 0 })
       and (turn.comfort < before.turn.comfort) == (mood != :cozy)
   } else {
     turn == before.turn

@@ -10,35 +10,35 @@ pub const full_comfort = 3000
 
 pub table Mood | label: Str  | comfort_a_tick: Int {
   cozy         | "Cozy"      | 5
-  squeezed     | "Too tight" | -3
-  lost         | "Too big"   | -3
-  soaked       | "Outside"   | -4
+  too_tight    | "Too tight" | -3
+  too_big      | "Too big"   | -3
+  outside      | "Outside"   | -4
 }
 
 // `room` is the child's share of their cell.
 pub fn mood_in(space: Space, room: F64) -> Mood {
-  claim (result == :soaked) == (space == :outside)
+  claim (result == :outside) == (space == :outside)
 
-  if space == :outside { return :soaked }
-  if room < least_room { return :squeezed }
-  if room > most_room { return :lost }
+  if space == :outside { return :outside }
+  if room < least_room { return :too_tight }
+  if room > most_room { return :too_big }
   :cozy
 }
 
 pub type Stars = Int where 0 <= it <= 3
 
-// Times are counted in ticks.
+// Times are counted in ticks. Each mood has a field of its name, for the time that's spent in it.
 pub type Turn {
   pub readonly length: Int,
   pub readonly enclosed: Int = 0,
   pub readonly outside: Int = 0,
   pub readonly cozy: Int = 0,
-  pub readonly squeezed: Int = 0,
-  pub readonly lost: Int = 0,
+  pub readonly too_tight: Int = 0,
+  pub readonly too_big: Int = 0,
   pub readonly comfort: Int = full_comfort,
 }
   claim 0 <= @cozy <= @enclosed <= @length and @outside >= 0 and @length > 0
-  claim @squeezed >= 0 and @lost >= 0 and @cozy + @squeezed + @lost == @enclosed
+  claim @too_tight >= 0 and @too_big >= 0 and @cozy + @too_tight + @too_big == @enclosed
   claim 0 <= @comfort <= full_comfort
 
 pub fn Turn.new(length: Int) -> Turn {
@@ -59,24 +59,24 @@ pub fn Turn.pass_tick(edit self, mood: Mood) {
   require not @is_over()
 
   // Only time spent enclosed counts toward a turn, and all of that does.
-  claim @enclosed == old @enclosed + if mood == :soaked { 0 } else { 1 }
+  claim @enclosed == old @enclosed + if mood == :outside { 0 } else { 1 }
   claim @length == old @length
 
   // These are what the stars go by.
-  claim @outside == old @outside + if mood == :soaked { 1 } else { 0 }
+  claim @outside == old @outside + if mood == :outside { 1 } else { 0 }
   claim @cozy == old @cozy + if mood == :cozy { 1 } else { 0 }
 
   // These tell which trouble took longest.
-  claim @squeezed == old @squeezed + if mood == :squeezed { 1 } else { 0 }
-  claim @lost == old @lost + if mood == :lost { 1 } else { 0 }
+  claim @too_tight == old @too_tight + if mood == :too_tight { 1 } else { 0 }
+  claim @too_big == old @too_big + if mood == :too_big { 1 } else { 0 }
 
   // A cozy child never loses comfort, and nobody can be left outside for ever.
   claim if mood == :cozy { @comfort >= old @comfort } else { @comfort < old @comfort }
 
-  if mood == :soaked { @outside += 1 } else { @enclosed += 1 }
+  if mood == :outside { @outside += 1 } else { @enclosed += 1 }
   if mood == :cozy { @cozy += 1 }
-  if mood == :squeezed { @squeezed += 1 }
-  if mood == :lost { @lost += 1 }
+  if mood == :too_tight { @too_tight += 1 }
+  if mood == :too_big { @too_big += 1 }
   @comfort = (@comfort + mood.comfort_a_tick).clamp(0, full_comfort)
 }
 
@@ -108,13 +108,13 @@ pub fn Turn.cozy_percent(self) -> Int {
 pub fn Turn.longest_trouble(self) -> Mood? {
   claim match result {
     none => @cozy == @enclosed + @outside
-    some(:soaked) => @outside > 0 and @outside >= @squeezed and @outside >= @lost
-    some(:squeezed) => @squeezed > @outside and @squeezed >= @lost
-    some(:lost) => @lost > @outside and @lost > @squeezed
+    some(:outside) => @outside > 0 and @outside >= @too_tight and @outside >= @too_big
+    some(:too_tight) => @too_tight > @outside and @too_tight >= @too_big
+    some(:too_big) => @too_big > @outside and @too_big > @too_tight
     some(:cozy) => false
   }
 
-  longest = max(@outside, max(@squeezed, @lost))
+  longest = max(@outside, max(@too_tight, @too_big))
   if longest == 0 { return none }
-  if @outside == longest { :soaked } else if @squeezed == longest { :squeezed } else { :lost }
+  if @outside == longest { :outside } else if @too_tight == longest { :too_tight } else { :too_big }
 }

@@ -9,32 +9,32 @@ fn turn_of(length: Int, spells: [(Mood, Int)]) -> Turn {
 
 test "a child is cozy from 4,000 of room to 14,000, and never outside" {
   moods = [3999.0, 4000.0, 14000.0, 14001.0].map(room => mood_in(:cell(1), room))
-  expect moods == [:squeezed, :cozy, :cozy, :lost]
-  expect mood_in(:outside, 8000.0) == :soaked
+  expect moods == [:too_tight, :cozy, :cozy, :too_big]
+  expect mood_in(:outside, 8000.0) == :outside
 }
 
 test "time outside doesn't count, but uncomfortable time in a cell does" {
-  turn = turn_of(100, [(:cozy, 30), (:soaked, 200), (:squeezed, 40), (:lost, 29)])
+  turn = turn_of(100, [(:cozy, 30), (:outside, 200), (:too_tight, 40), (:too_big, 29)])
   expect turn.enclosed == 99 and not turn.is_over()
 }
 
 test "stars go by the share of all the time that was cozy" {
-  expect turn_of(100, [(:cozy, 90), (:lost, 10)]).stars() == 3
-  expect turn_of(100, [(:cozy, 89), (:lost, 11)]).stars() == 2
-  expect turn_of(100, [(:cozy, 70), (:squeezed, 30)]).stars() == 2
-  expect turn_of(100, [(:cozy, 69), (:squeezed, 31)]).stars() == 1
-  expect turn_of(100, [(:soaked, 12), (:cozy, 100)]).stars() == 2
+  expect turn_of(100, [(:cozy, 90), (:too_big, 10)]).stars() == 3
+  expect turn_of(100, [(:cozy, 89), (:too_big, 11)]).stars() == 2
+  expect turn_of(100, [(:cozy, 70), (:too_tight, 30)]).stars() == 2
+  expect turn_of(100, [(:cozy, 69), (:too_tight, 31)]).stars() == 1
+  expect turn_of(100, [(:outside, 12), (:cozy, 100)]).stars() == 2
 }
 
 test "a child who's left outside goes home after twelve and a half seconds, with no stars" {
-  expect not turn_of(100, [(:soaked, 749)]).is_over()
-  turn = turn_of(100, [(:soaked, 750)])
+  expect not turn_of(100, [(:outside, 749)]).is_over()
+  turn = turn_of(100, [(:outside, 750)])
   expect turn.is_over() and turn.stars() == 0
 }
 
 test "comfort comes back, but no further than full" {
-  expect turn_of(1000, [(:squeezed, 100), (:cozy, 20)]).comfort == 2800
-  expect turn_of(1000, [(:squeezed, 100), (:cozy, 200)]).comfort == full_comfort
+  expect turn_of(1000, [(:too_tight, 100), (:cozy, 20)]).comfort == 2800
+  expect turn_of(1000, [(:too_tight, 100), (:cozy, 200)]).comfort == full_comfort
 }
 
 // A Morning paddle, with its spells given in seconds.
@@ -44,13 +44,13 @@ fn verdict_on(spells: [(Mood, Int)]) -> (Int, Int, Mood?) {
 }
 
 test "stars are explained by the cozy percentage, rounded down, and the longest trouble" {
-  expect verdict_on([(:soaked, 5), (:squeezed, 4), (:cozy, 21)]) == (2, 70, some(:soaked))
-  expect verdict_on([(:soaked, 3), (:lost, 3), (:cozy, 22)]) == (2, 78, some(:soaked))
+  expect verdict_on([(:outside, 5), (:too_tight, 4), (:cozy, 21)]) == (2, 70, some(:outside))
+  expect verdict_on([(:outside, 3), (:too_big, 3), (:cozy, 22)]) == (2, 78, some(:outside))
   expect verdict_on([(:cozy, 25)]) == (3, 100, none)
 }
 
 test "a trouble's spells add up, and a tie goes to Outside, then Too tight, then Too big" {
-  expect verdict_on([(:lost, 2), (:squeezed, 2), (:soaked, 2)]).2 == :soaked
-  expect verdict_on([(:lost, 2), (:squeezed, 2), (:soaked, 1)]).2 == :squeezed
-  expect verdict_on([(:lost, 2), (:squeezed, 3), (:lost, 2)]).2 == :lost
+  expect verdict_on([(:too_big, 2), (:too_tight, 2), (:outside, 2)]).2 == :outside
+  expect verdict_on([(:too_big, 2), (:too_tight, 2), (:outside, 1)]).2 == :too_tight
+  expect verdict_on([(:too_big, 2), (:too_tight, 3), (:too_big, 2)]).2 == :too_big
 }
