@@ -1,7 +1,7 @@
 import test_tabs { css, role, wait }
 import ./draw/shapes
 import ./playing {
-  clear_place_on, click_at, color_of, is_painted, labels_after, mood_shown, open_fair, pixel_of,
+  clear_point_on, click_at, color_of, is_painted, labels_after, mood_shown, open_fair, pixel_of,
   point_to, ride_after, soap_percent, start_ride,
 }
 import ./ride/ride { Ride }
@@ -115,16 +115,16 @@ test "popping a child's outer wall puts them outside, and takes no soap" {
   expect soap_percent(tab) == 100
 }
 
-// A place on the driest long wall that's in plain view, six seconds into a Morning paddle.
+// A point on the driest long wall that's in plain view, six seconds into a Morning paddle.
 fn driest_film() -> Vector {
   var ride = ride_after(:morning, 0)
   labels = labels_after(edit ride, 6)
   film = ride.foam.shape.films.values()
-      .filter(film => film.length() > 40.0 and clear_place_on(film, labels) is not none)
+      .filter(film => film.length() > 40.0 and clear_point_on(film, labels) is not none)
       .min_by(film => film.wetness)
     else panic("the raft has long walls")
   expect 0.25 < film.wetness < 0.5
-  clear_place_on(film, labels) else panic("it was chosen for that")
+  clear_point_on(film, labels) else panic("it was chosen for that")
 }
 
 test "a drying wall is gold, and a dab of the sponge makes it pale again" {
@@ -163,16 +163,16 @@ test "a dab stops working soon after it's lifted, and the wall dries again" {
   wait(2s)
   var ride = ride_after(:evening, 2)
   :cell(cell) = ride.children[0].space else panic("the first child lands in a cell")
-  place = ride.foam.shape.film(ride.foam.walls_of(cell)[3]).point_at(0.5)
-  click_at(tab, place)
+  point = ride.foam.shape.film(ride.foam.walls_of(cell)[3]).point_at(0.5)
+  click_at(tab, point)
   tab.hover("Rewet")
   wait(10s)
   for tick in 0..600 {
-    ride.tick(sponge: if tick < 20 { place } else { none })
+    ride.tick(sponge: if tick < 20 { point } else { none })
   }
 
-  film = ride.foam.shape.films[ride.foam.shape.nearest_wall(place)]
-  expect film.distance_to(place) < 10.0 and 0.25 < film.wetness < 0.5
+  film = ride.foam.shape.films[ride.foam.shape.nearest_wall(point)]
+  expect film.distance_to(point) < 10.0 and 0.25 < film.wetness < 0.5
   expect is_painted(color_of(tab, film.link_middle(1)), shapes.gold)
 }
 

@@ -110,8 +110,8 @@ test "each arrow moves the aim its own way" {
   wait(1.5s)
 
   // This is beside the gate, where the queue can't be taken for the sponge.
-  place = way * 320.0 + Vector { x: 20.0 }
-  expect color_of(tab, place).a > 0 and color_of(tab, place * -1.0).a == 0
+  point = way * 320.0 + Vector { x: 20.0 }
+  expect color_of(tab, point).a > 0 and color_of(tab, point * -1.0).a == 0
 }
 
 test "no time passes during a pause, and the same key ends it" {

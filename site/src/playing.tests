@@ -40,12 +40,12 @@ pub fn labels_after(edit ride: Ride, seconds: Int, lettering: F64 = 1.0) -> List
   labels
 }
 
-// A place on a film, away from its junctions, that no child's sign or plate is in front of.
-pub fn clear_place_on(film: Film, labels: [Labels]) -> Vector? {
+// A point on a film, away from its junctions, that no child's sign or plate is in front of.
+pub fn clear_point_on(film: Film, labels: [Labels]) -> Vector? {
   patches = labels.map(its => its.sign) + labels.map(its => its.plate)
-  places = List.filled_by(film.links() - 2, link => film.link_middle(link + 1))
-  places.first_where(
-    place => patches.all(patch => patch.nearest_to(place).distance_to(place) > 9.0)
+  points = List.filled_by(film.links() - 2, link => film.link_middle(link + 1))
+  points.first_where(
+    point => patches.all(patch => patch.nearest_to(point).distance_to(point) > 9.0)
   )
 }
 
@@ -62,24 +62,24 @@ pub fn unite_friends(tab: BrowserTab) -> Ride {
   ride
 }
 
-// A place in the pool, in pixels from the canvas's corner.
-pub fn pixel_of(tab: BrowserTab, place: Vector) -> Vector {
-  (place + Vector { x: 400.0, y: 400.0 }) * (tab.bounding_box(css("#pool")).width / 800.0)
+// A point in the pool, in pixels from the canvas's corner.
+pub fn pixel_of(tab: BrowserTab, point: Vector) -> Vector {
+  (point + Vector { x: 400.0, y: 400.0 }) * (tab.bounding_box(css("#pool")).width / 800.0)
 }
 
-pub fn point_to(tab: BrowserTab, place: Vector) {
-  pixel = pixel_of(tab, place)
+pub fn point_to(tab: BrowserTab, point: Vector) {
+  pixel = pixel_of(tab, point)
   tab.point_at(css("#pool"), pixel.x, pixel.y)
 }
 
-pub fn click_at(tab: BrowserTab, place: Vector) {
-  point_to(tab, place)
+pub fn click_at(tab: BrowserTab, point: Vector) {
+  point_to(tab, point)
   tab.pointer_down()
   tab.pointer_up()
 }
 
-pub fn color_of(tab: BrowserTab, place: Vector) -> TestColor {
-  pixel = pixel_of(tab, place)
+pub fn color_of(tab: BrowserTab, point: Vector) -> TestColor {
+  pixel = pixel_of(tab, point)
   tab.color_at(css("#pool"), pixel.x, pixel.y)
 }
 

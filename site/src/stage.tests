@@ -4,7 +4,7 @@ import test_tabs { BrowserTab, TestColor, css, wait }
 import ./draw/children { covered_by }
 import ./draw/layout { Patch }
 import ./playing {
-  clear_place_on, color_of, is_cream, labels_after, open_fair, ride_after, start_ride,
+  clear_point_on, color_of, is_cream, labels_after, open_fair, ride_after, start_ride,
 }
 
 with test_tabs
@@ -42,8 +42,8 @@ test "each wall is drawn where it is, in the color of its wetness" {
     if film.length() < 40.0 or is_covered { continue }
 
     // An arrowhead may be passing through the very middle.
-    place = clear_place_on(film, labels) else continue
-    color = color_of(tab, place)
+    point = clear_point_on(film, labels) else continue
+    color = color_of(tab, point)
     kind = if color.b > 170 { "pale" } else if color.g > 150 { "gold" } else { "red" }
     expect kind
       == if film.wetness < 0.25 { "red" } else if film.wetness < 0.5 { "gold" } else { "pale" }
@@ -72,11 +72,11 @@ test "an empty cell shows its count of sides, in pink if it's shrinking and gree
 
 // Whether there's ink in the middle of a cell, apart from that of the labels.
 fn shows_count(tab: BrowserTab, center: Vector, labels: [Patch]) -> Bool {
-  places = List
+  points = List
     .filled_by(35, step => center + Vector { x: F64(step % 7 - 4), y: F64(step / 7 - 2) } * 3.0)
-    .filter(place => labels.all(label => label.nearest_to(place).distance_to(place) > 2.0))
-  expect places.size >= 10
-  places.any(place => color_of(tab, place).a > 150)
+    .filter(point => labels.all(label => label.nearest_to(point).distance_to(point) > 2.0))
+  expect points.size >= 10
+  points.any(point => color_of(tab, point).a > 150)
 }
 
 test "on a phone, an empty cell's count is left out just while a name, a sign or a tag covers it" {
@@ -101,7 +101,7 @@ test "on a phone, an empty cell's count is left out just while a name, a sign or
   expect shows_count(tab, ride_after(:evening, 27).foam.cells[113].center, [])
 }
 
-// How far along a level line the first and last cream or white places are from each other.
+// How far along a level line the first and last cream or white points are from each other.
 fn pale_width(tab: BrowserTab, middle: Vector, reach: Int) -> F64 {
   ends = [-1.0, 1.0].map(side => {
     List

@@ -7,6 +7,7 @@ import ../ride/child { Child }
 import ../ride/gate { gate_angle, leap_ticks }
 import ../ride/ride { Ride }
 import ../ride/turn { Mood, Stars }
+import ../ride/wish { friend_ahead_of }
 import ../vector { Vector }
 import ./figure { Expression, draw_figure }
 import ./gauges { side_count_in_words }
@@ -105,11 +106,10 @@ fn draw_rider(pen: Pen, ride: Ride, child: Child, time: F64) {
 }
 
 fn draw_friendships(pen: Pen, ride: Ride, lettering: F64) {
-  for place, child in ride.children {
-    :with_friend(other) = child.wish else continue
-    friend = ride.children[other]
-    if place < other and child.stage == :riding and friend.stage == :riding {
-      draw_friendship(pen, child, friend, lettering)
+  for place, second in ride.children {
+    first = friend_ahead_of(ride.children, place) else continue
+    if first.stage == :riding and second.stage == :riding {
+      draw_friendship(pen, first, second, lettering)
     }
   }
 }

@@ -11,7 +11,7 @@ fn has_tag(tab: BrowserTab, center: Vector) -> Bool {
   [-20.0, 0.0, 20.0].all(x => is_cream(color_of(tab, center + Vector { x, y: -7.5 })))
     and List
       .filled_by(20, x => center + Vector { x: F64(x) - 15.0, y: 1.0 })
-      .any(place => color_of(tab, place).g < 100)
+      .any(point => color_of(tab, point).g < 100)
 }
 
 test "each child who's uncomfortable has a tag, and the booth says the same" {
@@ -27,10 +27,10 @@ test "each child who's uncomfortable has a tag, and the booth says the same" {
   expect labels.map(its => has_tag(tab, its.tag.center)) == [true, false, false, true, true, true]
 }
 
-// How many places along a line across a plate have pale ink.
+// How many points along a line across a plate have pale ink.
 fn ink_across(tab: BrowserTab, plate: Patch, y: F64) -> Int {
-  List.filled_by(30, x => plate.center + Vector { x: F64(x) - 5.0, y }).count(place => {
-    color = color_of(tab, place)
+  List.filled_by(30, x => plate.center + Vector { x: F64(x) - 5.0, y }).count(point => {
+    color = color_of(tab, point)
     color.r > 190 and color.g > 190 and color.b > 190
   })
 }

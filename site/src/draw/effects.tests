@@ -13,13 +13,13 @@ fn long_walls(foam: Foam) -> List<End> {
 fn lit_walls(tab: BrowserTab, foam: Foam, walls: [End]) -> List<End> {
   walls.filter(wall => {
     film = foam.shape.films[wall]
-    place = film.link_middle(1) + film.link(1).turned_left().with_length(1.5)
-    is_painted(color_of(tab, place), "#ffffff")
+    point = film.link_middle(1) + film.link(1).turned_left().with_length(1.5)
+    is_painted(color_of(tab, point), "#ffffff")
   })
 }
 
 // Nothing else in an empty pool hides the water altogether.
-fn has_film_at(tab: BrowserTab, place: Vector) -> Bool { color_of(tab, place).a > 240 }
+fn has_film_at(tab: BrowserTab, point: Vector) -> Bool { color_of(tab, point).a > 240 }
 
 // The first child lands after a second, so until then nobody stands in front of a wall.
 test "the pin lights up the wall that it's beside and no other, and a press pops that one" {

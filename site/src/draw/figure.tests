@@ -3,7 +3,7 @@ import test_tabs { BrowserTab }
 import ../playing { color_of, is_painted }
 import ./shapes { ribbon_blue }
 
-// A smile is lower in the middle than a frown is, and an open mouth covers both places.
+// A smile is lower in the middle than a frown is, and an open mouth covers both points.
 pub fn mouth_at(tab: BrowserTab, head: Vector, size: F64) -> Text {
   [nose, upper, lower] = [2.0, 5.2, 6.3].map(y => color_of(tab, head + Vector { y } * size).g)
     else panic("there are three")

@@ -39,7 +39,7 @@ test "the portrait shows each child in a cell, with their own clothes, skin, fac
   // A claim gives the caption's words, and this sees that they aren't covered or out of the frame.
   expect List
     .filled_by(60, x => Vector { x: F64(x) - 100.0, y: 342.0 })
-    .any(place => is_painted(color_of(tab, place), gold))
+    .any(point => is_painted(color_of(tab, point), gold))
 }
 
 // Who wears a ribbon in the portrait, 70 seconds after a ride began. It's run on to its end.

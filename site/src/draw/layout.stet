@@ -13,8 +13,8 @@ const half_child = Vector { x: 25.0, y: 25.0 }
 // While the pool has the keyboard's focus, only a circle of it shows.
 const view_radius = 400.0
 
-// Places are tried in rings round a child, and the last of those is beyond the view.
-const places_a_ring = 48
+// Patches are tried in rings round a child, and the last of those is beyond the view.
+const tries_a_ring = 48
 const ring_gap = 12.0
 const rings = 64
 
@@ -61,15 +61,15 @@ fn settle(edit label: Patch, edit taken: List<Patch>, child: Child, was: Patch?)
   taken.push(label)
 }
 
-// The free place that's nearest to a child, and then nearest to where the label was or usually is.
+// The free patch that's nearest to a child, and then nearest to where the label was or usually is.
 // If the whole view were full, labels would overlap rather than stop the ride.
 fn find_room(taken: [Patch], child: Child, usual: Patch, was: Patch?) -> Patch {
   others = taken.filter(patch => patch.center != child.at)
   can_go_back = Patch { ..usual, half: usual.half + slack }.is_clear_of(others)
   first_angle = if was is some(patch) and not can_go_back { patch.angle } else { usual.angle }
   for ring in 0..rings {
-    for step in 0..places_a_ring {
-      turn = F64((step + 1) / 2) * tau / F64(places_a_ring)
+    for step in 0..tries_a_ring {
+      turn = F64((step + 1) / 2) * tau / F64(tries_a_ring)
       angle = first_angle + if step % 2 == 0 { turn } else { -turn }
       patch = patch_beside(child, usual.half, angle, gap: F64(ring) * ring_gap)
       if patch.is_in_view() and patch.is_clear_of(taken) { return patch }

@@ -61,17 +61,17 @@ test "two who share a cozy cell have their labels right beside them, however the
   }
 }
 
-test "there's room for a whole ride's labels on a phone, even if everyone is in one place" {
+test "there's room for a whole ride's labels on a phone, even if everyone stands at one point" {
   var ride = Ride(:evening, 1)
   at = each(Vector {}, Vector { x: 310.0 }, Vector { x: -220.0, y: 220.0 })
   for place in 0..20 { stand(edit ride, place, at) }
   expect_readable(ride, lay_out_labels(ride, 1.5, []))
 }
 
-test "no label hides another or a face, wherever the children stand" (places: List<(i8, i8)>) {
+test "no label hides another or a face, wherever the children stand" (points: List<(i8, i8)>) {
   set_time_limit(120s)
   var ride = Ride(:evening, 1)
-  for place, (x, y) in places[..min(places.size, 20)] {
+  for place, (x, y) in points[..min(points.size, 20)] {
     stand(edit ride, place, Vector { x: F64(x), y: F64(y) } * 1.8)
   }
 

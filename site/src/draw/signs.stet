@@ -6,19 +6,15 @@ import ../ride/wish { Progress, Wish, ribbon_ticks }
 import ../vector { Vector }
 import ./shapes { Pen, disc, glow, night, rosette, stroke, trace_arc, trace_lines }
 
+// Each pair of friends has a color of its own, in the pool and in the booth.
+const pair_colors: [Literal; 5] = ["#ff8fc7", "#c9e84d", "#5cd6ff", "#ffab5e", "#c9a2ff"]
+const lone_color: Literal = "#7ee8c7"
 const missed_color = "#8d88a8"
 const heart_gap = 17.0
 
-// Each pair of friends has a color of its own, in the pool and in the booth.
 pub fn wish_color(wish: Wish) -> Literal {
-  :with_friend(place) = wish else return "#7ee8c7"
-  match place / 4 % 5 {
-    0 => "#ff8fc7"
-    1 => "#c9e84d"
-    2 => "#5cd6ff"
-    3 => "#ffab5e"
-    else => "#c9a2ff"
-  }
+  pair = wish.pair() else return lone_color
+  pair_colors[pair % pair_colors.size]
 }
 
 // A sign is dark, and lights up while its wish is counting. Its rim fills with the wish time, and

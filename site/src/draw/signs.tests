@@ -9,16 +9,16 @@ with test_tabs
 const pink = "#ff8fc7"
 const mint = "#7ee8c7"
 
-// Whether a sign has this paint at a place, which is measured in its own radius.
-fn shows(tab: BrowserTab, sign: Patch, paint: Str, place: Vector = Vector {}) -> Bool {
-  is_painted(color_of(tab, sign.center + place * sign.half.x), paint)
+// Whether a sign has this paint at a point, which is measured in its own radius.
+fn shows(tab: BrowserTab, sign: Patch, paint: Str, point: Vector = Vector {}) -> Bool {
+  is_painted(color_of(tab, sign.center + point * sign.half.x), paint)
 }
 
 // How many of the eight seconds round a sign's rim are filled.
 fn seconds_on(tab: BrowserTab, sign: Patch) -> Int {
-  places =
+  points =
     List.filled_by(8, second => Vector.polar((F64(second) + 0.5) * tau / 8.0 - pi / 2.0, 0.84))
-  places.count(place => color_of(tab, sign.center + place * sign.half.x).g > 170)
+  points.count(point => color_of(tab, sign.center + point * sign.half.x).g > 170)
 }
 
 test "two friends have the same color, and no other pair has it" {
@@ -39,8 +39,8 @@ test "each sign has the emblem of its wish, and stays dark and empty until that 
   // A hexagon is solid, and a moon has a bite out of its top right.
   (low_left, high_right) = (Vector { x: -0.2, y: 0.2 }, Vector { x: 0.18, y: -0.18 })
   expect shows(tab, femi, pink) and shows(tab, lulu, pink)
-  expect shows(tab, juno, mint, place: low_left) and shows(tab, juno, mint, place: high_right)
-  expect shows(tab, wren, mint, place: low_left) and shows(tab, wren, night, place: high_right)
+  expect shows(tab, juno, mint, point: low_left) and shows(tab, juno, mint, point: high_right)
+  expect shows(tab, wren, mint, point: low_left) and shows(tab, wren, night, point: high_right)
   expect [femi, lulu, juno, wren].all(sign => seconds_on(tab, sign) == 0)
 }
 
@@ -52,7 +52,7 @@ test "a sign is lit while it's counting, fills with the seconds, and turns into 
   wait(1s * seconds)
   for labels in labels_after(edit ride, seconds)[..2] {
     is_lit = shows(tab, labels.sign, night)
-    is_ribbon = shows(tab, labels.sign, ribbon_blue, place: Vector { x: 0.45, y: 0.8 })
+    is_ribbon = shows(tab, labels.sign, ribbon_blue, point: Vector { x: 0.45, y: 0.8 })
     expect is_lit == (seconds < 8) and is_ribbon == (seconds > 8)
     if seconds < 8 { expect seconds_on(tab, labels.sign) == seconds }
   }
@@ -68,5 +68,5 @@ test "a sign turns gray and is struck through when the friend has left" {
   for _ in 0..30 { ride.tick() }
   lulu = labels_after(edit ride, 26)[0]
   expect lulu.name == "Lulu" and shows(tab, lulu.sign, "#ffffff")
-  expect shows(tab, lulu.sign, missed_color, place: Vector { x: -0.25, y: -0.2 })
+  expect shows(tab, lulu.sign, missed_color, point: Vector { x: -0.25, y: -0.2 })
 }

@@ -44,7 +44,7 @@ pub fn child_near(children: [Child], aim: Vector) -> read Child? {
 pub fn room_for_bubble(foam: Foam, aim: Vector) -> Circle? {
   for offset in [0.0, 6.0, 14.0, 24.0] {
     around = List.filled_by(8, step => aim + Vector.polar(F64(step) * tau / 8.0, offset))
-    center = around.max_by(place => foam.shape.clearance(place)) else panic("there are eight")
+    center = around.max_by(point => foam.shape.clearance(point)) else panic("there are eight")
     clearance = foam.shape.clearance(center)
     if clearance >= least_clearance and center.length() < blowing_radius {
       return Circle { center, radius: (clearance - 13.0).clamp(10.0, 22.0) }

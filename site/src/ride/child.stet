@@ -22,7 +22,7 @@ const elbow_room = 60.0
 const stroll = 0.6
 const dodge = 4.0
 
-// A place where a child can stand, which is never beyond the pool's rim.
+// A point where a child can stand, which is never beyond the pool's rim.
 pub type Footing = Vector where it.length() <= pool_radius
 
 // A child who's leaping is still in the air, so their turn hasn't begun.

@@ -6,6 +6,7 @@ import ../foam/motion { pool_radius }
 import ../vector { Vector }
 import ./child { Child, count_in }
 import ./turn { least_room, mood_in, most_room }
+import ./wish { friend_ahead_of }
 
 // The gate is at the bottom of the picture.
 pub const gate_angle = pi / 2.0
@@ -13,19 +14,26 @@ pub const gate_angle = pi / 2.0
 // A child is in the air for this long.
 pub const leap_ticks = 33
 
-// Every fourth child is too eager to aim, and lands in the water. So does one who finds no cell
-// free. The second of two friends tries for a cell beside the first's.
-pub fn landing_place(edit rng: Rng, foam: Foam, children: [Child], index: Int) -> Vector {
-  if index % 4 == 1 and place_beside(foam, children, children[index - 1]) is some(place) {
-    return place
+// Where the child at this place in the queue lands. The second of two friends tries for a cell
+// beside the first's. Anyone who finds no cell free lands in the water.
+pub fn landing_point(edit rng: Rng, foam: Foam, children: [Child], place: Int) -> Vector {
+  if friend_ahead_of(children, place) is some(friend)
+      and point_beside(foam, children, friend) is some(point) {
+    return point
   }
 
-  if index % 4 != 3 and rng.choice(free_places(foam, children)) is some(place) { return place }
-  open_water(foam, children)
+  if not is_too_eager(place) and rng.choice(free_points(foam, children)) is some(point) {
+    return point
+  }
+
+  roomiest_water(foam, children)
 }
 
+// Every fourth child jumps without aiming for a cell.
+fn is_too_eager(place: Int) -> Bool { place % 4 == 3 }
+
 // The middle of each empty cell that would be cozy.
-fn free_places(foam: Foam, children: [Child]) -> List<Vector> {
+fn free_points(foam: Foam, children: [Child]) -> List<Vector> {
   foam.cells.filter_map((id, cell) => {
     if is_free(foam, children, id) and will_stay_cozy(cell.area) { cell.center } else { none }
   })
@@ -39,7 +47,7 @@ fn will_stay_cozy(area: F64) -> Bool { least_room * 1.2 < area < most_room * 0.9
 
 // The middle of a free cozy cell that shares a wall with a friend's. It's best if that will stay
 // cozy, and then if the wall is long, since a short one may close up during the leap.
-fn place_beside(foam: Foam, children: [Child], friend: Child) -> Vector? {
+fn point_beside(foam: Foam, children: [Child], friend: Child) -> Vector? {
   :cell(home) = friend.space else return none
   neighbors = foam.walls_of(home).filter_map(end => {
     :cell(id) = foam.net.right_of(end) else return none
@@ -57,19 +65,19 @@ fn place_beside(foam: Foam, children: [Child], friend: Child) -> Vector? {
   best.center
 }
 
-// The place along the rim that's furthest from walls and children, with a liking for the gate.
-fn open_water(foam: Foam, children: [Child]) -> Vector {
-  places =
+// The point along the rim that's furthest from walls and children, with a liking for the gate.
+fn roomiest_water(foam: Foam, children: [Child]) -> Vector {
+  points =
     List.filled_by(24, step => Vector.polar(gate_angle + F64(step) * pi / 12.0, pool_radius - 32.0))
-  places.max_by(place => openness(foam, children, place) + place.y * 0.02)
+  points.max_by(point => openness(foam, children, point) + point.y * 0.02)
     else panic("there are 24")
 }
 
-fn openness(foam: Foam, children: [Child], place: Vector) -> F64 {
-  if foam.space_at(place) != :outside { return 0.0 }
-  var room = min(foam.shape.clearance(place), 60.0)
+fn openness(foam: Foam, children: [Child], point: Vector) -> F64 {
+  if foam.space_at(point) != :outside { return 0.0 }
+  var room = min(foam.shape.clearance(point), 60.0)
   for child in children {
-    if child.stage == :riding { room = min(room, child.at.distance_to(place)) }
+    if child.stage == :riding { room = min(room, child.at.distance_to(point)) }
   }
 
   room

@@ -8,7 +8,7 @@ import ../foam/raft { new_raft }
 import ../vector { Vector }
 import ./blowing { Puff }
 import ./child { Child, Stage, mood_of, new_queue, next_position }
-import ./gate { landing_place, leap_ticks }
+import ./gate { landing_point, leap_ticks }
 import ./plan { Plan }
 import ./soap { Soap }
 import ./turn { Mood, Turn }

@@ -179,15 +179,15 @@ fn let_in(
 ) {
   claim keeps_turns(old children, children)
 
-  index = children.find_where(child => child.stage == :queuing) else return
+  place = children.find_where(child => child.stage == :queuing) else return
   if children.any(child => child.stage == :leaping) { return }
   last_landing =
     children.filter(child => child.stage == :riding).map(child => child.since).max() else 0
   gap = if children.count(child => child.stage == :riding) < 2 { 1 } else { plan.gap }
   if now + leap_ticks < last_landing + gap * ticks_a_second { return }
-  at = landing_place(edit rng, foam, children, index)
-  children[index] = Child { ..children[index], stage: :leaping, since: now, at }
-  events.push(:jumped(children[index]))
+  at = landing_point(edit rng, foam, children, place)
+  children[place] = Child { ..children[place], stage: :leaping, since: now, at }
+  events.push(:jumped(children[place]))
 }
 
 fn move_children(edit children: List<Child>, foam: Foam) {

@@ -10,6 +10,9 @@ pub const ribbon_ticks = ribbon_seconds * ticks_a_second
 pub const close_enough_seconds = 6
 const close_enough_ticks = close_enough_seconds * ticks_a_second
 
+// Wishes repeat along the queue in rounds of this many, and each round has one pair of friends.
+const wishes_a_round = 4
+
 // A friend is known by their place in the queue, which is counted from zero.
 pub type Wish = with_friend(Int) | six_sides | tucked_in
 
@@ -20,12 +23,23 @@ pub type WishTime = Int where 0 <= it <= ribbon_ticks
 pub type Progress = idle | counting | won | missed
 
 pub fn wish_at(place: Size) -> Wish {
-  match place % 4 {
+  match place % wishes_a_round {
     0 => :with_friend(place + 1)
     1 => :with_friend(place - 1)
     2 => :six_sides
     else => :tucked_in
   }
+}
+
+// Which pair of friends has this wish, counted from zero at the front of the queue.
+pub fn Wish.pair(self) -> Int? {
+  if self is :with_friend(place) { place / wishes_a_round } else { none }
+}
+
+// The first of two friends, if the child at this place is the second.
+pub fn friend_ahead_of(children: [Child], place: Int) -> read Child? {
+  :with_friend(friend) = children[place].wish else return none
+  if friend < place { children[friend] } else { none }
 }
 
 // The rule for when wish time grows, which goes by a child's place in the queue and not by the wish

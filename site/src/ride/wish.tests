@@ -95,7 +95,7 @@ test "a wish for six sides counts at six and not at five or seven, and only whil
   expect ride.foam.cells[cell].sides == sides and ride.children[juno].wish_time == gained
 }
 
-// A cell that has cells on every side, and a place on the outer wall of one of those.
+// A cell that has cells on every side, and a point on the outer wall of one of those.
 fn sheltered_cell(foam: Foam) -> (Int, Vector) {
   for cell, _ in foam.cells {
     beside = foam.walls_of(cell).map(end => foam.net.right_of(end))
