@@ -1,25 +1,19 @@
-// The children, wherever they are: in the queue, in the pool, or watching after their turn.
+// The children in the pool, and the order in which everyone and their labels are drawn.
 import browser
 import math { pi, tau }
 import ../foam/foam { Foam }
-import ../foam/motion { pool_radius }
 import ../ride/child { Child }
-import ../ride/gate { gate_angle, leap_ticks }
 import ../ride/ride { Ride }
-import ../ride/turn { Mood, Stars }
+import ../ride/turn { Mood }
 import ../ride/wish { friend_ahead_of }
 import ../vector { Vector }
+import ./boardwalk { draw_finished, draw_leaper, draw_queue }
 import ./figure { Expression, draw_figure }
 import ./gauges { side_count_in_words }
 import ./layout { Labels, Patch }
-import ./shapes {
-  Pen, alarm, cream, disc, gold, night, set_lettering, star, stroke, trace_arc, trace_lines, write,
-}
+import ./shapes { Pen, alarm, cream, night, set_lettering, stroke, trace_arc, trace_lines, write }
 import ./signs { draw_friendship, draw_sign }
 
-const boardwalk_middle = pool_radius + 33.0
-const spacing = 0.105
-const float_seconds = 1.5
 const dial_radius = 24.0
 const name_size = 11.5
 
@@ -32,12 +26,6 @@ table expression_for(mood: Mood) -> Expression {
 
 claim every mood: Mood {
   (expression_for(mood) is :content | :delighted) == (mood == :cozy)
-}
-
-pub table expression_after(stars: Stars) -> Expression {
-  0    => :glum
-  1    => :content
-  else => :delighted
 }
 
 // `lettering` enlarges the words on a small screen. `labels` are for those in the pool, in order.
@@ -61,33 +49,6 @@ pub fn draw_children(pen: Pen, ride: Ride, time: F64, lettering: F64, labels: [L
   }
 
   for index, child in riders { draw_labels(pen, ride, child, labels[index], lettering) }
-}
-
-// Places are counted from the gate. The queue is on one side of it, and those who have finished are
-// on the other.
-fn boardwalk(place: F64) -> Vector { Vector.polar(gate_angle + place * spacing, boardwalk_middle) }
-
-fn eased(share: F64) -> F64 { (1.0 - (share.clamp(0.0, 1.0) * pi).cos()) / 2.0 }
-
-fn draw_queue(pen: Pen, ride: Ride, time: F64) {
-  first = ride.children.find_where(child => child.stage == :queuing) else return
-
-  // During each leap, everyone shuffles forward.
-  leaper = ride.children.first_where(child => child.stage == :leaping)
-  shuffle = if leaper is some(child) { 1.0 - eased(share_of_leap(ride, child)) } else { 0.0 }
-  for place, child in ride.children[first..] {
-    draw_figure(pen, child.look, :content, boardwalk(F64(place) + shuffle), 0.95, time)
-  }
-}
-
-fn share_of_leap(ride: Ride, child: Child) -> F64 {
-  F64(ride.ticks - child.since) / F64(leap_ticks)
-}
-
-fn draw_leaper(pen: Pen, ride: Ride, child: Child, time: F64) {
-  leap = share_of_leap(ride, child)
-  at = boardwalk(0.0).mix(child.at, leap)
-  draw_figure(pen, child.look, :delighted, at, 1.1 + (leap * pi).sin(), time)
 }
 
 fn draw_rider(pen: Pen, ride: Ride, child: Child, time: F64) {
@@ -212,38 +173,4 @@ fn draw_tag(pen: Pen, words: Str, tag: Patch, size: F64) {
   trace_lines(pen, [tag.center - straight, tag.center + straight])
   stroke(pen, 2.0 * tag.half.y, cream)
   write(pen, words, tag.center + Vector { y: 0.5 }, size, "#b3203c", width: 1.8 * tag.half.x)
-}
-
-// A child floats out of the pool in a little bubble, and joins those who finished before them.
-fn draw_finished(pen: Pen, ride: Ride, time: F64) {
-  finished = ride.at_stage(:done).sorted_by(child => child.since)
-  for place, child in finished {
-    share = eased(ride.seconds_since(child) / float_seconds)
-    at = child.at.mix(boardwalk(-1.3 - F64(place)), share)
-    size = 0.95 + 0.8 * (share * pi).sin()
-    stars = child.turn.stars()
-    draw_figure(
-      pen,
-      child.look,
-      expression_after(stars),
-      at,
-      size,
-      time,
-      has_ribbon: ride.has_ribbon(child),
-    )
-    if share < 1.0 {
-      disc(pen, at, 24.0 * size, "rgb(200 230 255 / 0.2)")
-      stroke(pen, 1.5, "rgb(255 255 255 / 0.7)")
-    }
-
-    draw_stars(pen, stars, at + Vector { y: 16.0 * size }, 5.5 * size)
-  }
-}
-
-pub fn draw_stars(pen: Pen, stars: Stars, center: Vector, radius: F64) {
-  for index in 0..stars {
-    at = center + Vector { x: (F64(index) - F64(stars - 1) / 2.0) * radius * 1.9 }
-    star(pen, at, radius * 1.3, night)
-    star(pen, at, radius, gold)
-  }
 }

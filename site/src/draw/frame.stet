@@ -5,11 +5,11 @@ import ../foam/motion { pool_radius }
 import ../ride/portrait { Portrait, Sitter }
 import ../vector { Vector }
 import ./bubbles { draw_foam, soap_color }
-import ./children { draw_stars, expression_after }
 import ./figure { draw_figure }
 import ./shapes {
   Pen, cream, disc, glow, gold, scatter, star, stroke, trace_arc, trace_lines, write,
 }
+import ./stars { draw_stars, expression_after }
 
 const half_frame = 384.0
 
