@@ -7,14 +7,11 @@ import ./draw/fairground { draw_fairground, fairground_height, fairground_width 
 import ./draw/frame { draw_portrait }
 import ./draw/gauges { draw_seepage, draw_side_counts }
 import ./draw/layout { Labels, lay_out_labels }
-import ./draw/shapes { Pen, fresh_pen }
+import ./draw/shapes { Pen, fresh_pen, view_width }
 import ./game
 import ./hand
 import ./keys
 import ./vector { Vector }
-
-// The pool's canvas shows a square this wide.
-const pool_view = 800.0
 
 // A hidden tab gets no frames, so a long gap between two counts as this many seconds.
 const longest_frame = 0.25
@@ -25,7 +22,7 @@ var last_labels = List<Labels>()
 // Pixels for each unit of the picture. The pool is never larger than the window's shorter side.
 fn resolution() -> F64 {
   (width, height) = Window.size()
-  (F64(min(width, height)) * window.device_pixel_ratio / pool_view).clamp(0.5, 2.0)
+  (F64(min(width, height)) * window.device_pixel_ratio / view_width).clamp(0.5, 2.0)
 }
 
 // Words are drawn larger where the pool is small. The booth takes some of the window, so this goes
@@ -80,7 +77,7 @@ fn keep_painted(canvas: HTMLCanvasElement) {
 fn animate(canvas: HTMLCanvasElement) {
   var last_frame = await Window.next_frame()
   loop {
-    if fresh_pen(canvas, pool_view, pool_view, resolution()) is some(pen) {
+    if fresh_pen(canvas, view_width, view_width, resolution()) is some(pen) {
       draw_scene(pen, lettering_on(canvas))
     }
 
@@ -95,7 +92,7 @@ fn animate(canvas: HTMLCanvasElement) {
 
 // The event gives pixels on the screen, and the pool may be drawn at any size.
 fn point_of(event: PointerEvent) -> Vector {
-  Vector { x: event.x / event.width - 0.5, y: event.y / event.height - 0.5 } * pool_view
+  Vector { x: event.x / event.width - 0.5, y: event.y / event.height - 0.5 } * view_width
 }
 
 pub view Stage() {

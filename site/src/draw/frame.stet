@@ -1,4 +1,4 @@
-// The group portrait, in its frame. It fills a square 800 wide.
+// The group portrait, in its frame. It fills the whole view.
 import browser
 import math { tau }
 import ../foam/motion { pool_radius }

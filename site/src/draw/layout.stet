@@ -3,6 +3,7 @@ import math { pi, tau }
 import ../ride/child { Child }
 import ../ride/ride { Ride }
 import ../vector { Vector }
+import ./shapes { view_width }
 
 // Each of these is half of a width and a height. A label's grows with the lettering.
 const half_sign = Vector { x: 12.0, y: 12.0 }
@@ -11,7 +12,7 @@ const half_tag = Vector { x: 42.0, y: 9.5 }
 const half_child = Vector { x: 25.0, y: 25.0 }
 
 // While the pool has the keyboard's focus, only a circle of it shows.
-const view_radius = 400.0
+const view_radius = view_width / 2.0
 
 // Patches are tried in rings round a child, and the last of those is beyond the view.
 const tries_a_ring = 48

@@ -5,6 +5,9 @@ import ../vector { Vector }
 
 pub type Pen = CanvasRenderingContext2D
 
+// The pool's canvas and the saved portrait show a square this wide, with zero in its middle.
+pub const view_width = 800.0
+
 pub const gold = "#ffd166"
 pub const cream = "#fff4dc"
 pub const night = "#171233"
@@ -129,7 +132,7 @@ pub fn set_lettering(pen: Pen, size: F64) {
 }
 
 // Words that would be wider than `width` in this browser's font are squeezed.
-pub fn write(pen: Pen, text: Str, center: Vector, size: F64, color: Str, width: F64 = 800.0) {
+pub fn write(pen: Pen, text: Str, center: Vector, size: F64, color: Str, width: F64 = view_width) {
   set_lettering(pen, size)
   pen.fill_style = color
   pen.fill_text(text, center.x, center.y, width)
