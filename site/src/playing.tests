@@ -1,6 +1,6 @@
 // What the page tests share. Most open raft 1, so that they can work out the same ride.
 import test_tabs { BrowserTab, TestColor, css, open_tab, wait }
-import ./draw/layout { Labels, lay_out_labels }
+import ./draw/labels { Labels, lay_out_labels }
 import ./draw/shapes { gold }
 import ./foam/film { Film }
 import ./ride/plan { Plan }

@@ -1,16 +1,17 @@
 // The two canvases. The fairground is painted seldom, and the pool over it on every frame.
 import browser
 import ./draw/bubbles { draw_foam }
-import ./draw/children { covered_by, draw_children }
+import ./draw/children { draw_children }
 import ./draw/effects { draw_spray, draw_tool }
 import ./draw/fairground { draw_fairground, fairground_height, fairground_width }
 import ./draw/frame { draw_portrait }
 import ./draw/gauges { draw_seepage, draw_side_counts }
-import ./draw/layout { Labels, lay_out_labels }
+import ./draw/labels { Labels, covered_by, lay_out_labels }
 import ./draw/shapes { Pen, fresh_pen, view_width }
 import ./game
 import ./hand
 import ./keys
+import ./ride/ride { Ride }
 import ./vector { Vector }
 
 // A hidden tab gets no frames, so a long gap between two counts as this many seconds.
@@ -40,24 +41,24 @@ fn draw_scene(pen: Pen, lettering: F64) {
   if game.portrait is some(portrait) {
     draw_portrait(pen, portrait, time)
   } else {
-    draw_pool(pen, time, lettering)
+    draw_pool(pen, game.ride, time, lettering)
   }
 }
 
-fn draw_pool(pen: Pen, time: F64, lettering: F64) {
+fn draw_pool(pen: Pen, ride: Ride, time: F64, lettering: F64) {
   claim draw_seepage called and draw_side_counts called
 
-  @last_labels = lay_out_labels(game.ride, lettering, @last_labels)
-  covered = covered_by(game.ride, @last_labels, lettering)
-  draw_foam(pen, game.ride.foam, time)
-  draw_seepage(pen, game.ride.foam, time)
-  draw_side_counts(pen, game.ride.foam, game.ride.children, covered, lettering)
+  labels = lay_out_labels(ride, lettering, @last_labels)
+  draw_foam(pen, ride.foam, time)
+  draw_seepage(pen, ride.foam, time)
+  draw_side_counts(pen, ride.foam, ride.children, covered_by(labels), lettering)
   for spray in game.sprays { draw_spray(pen, spray, game.time) }
   if hand.aim is some(aim) and game.is_running {
-    draw_tool(pen, game.ride, hand.tool, aim, hand.is_pressing, time)
+    draw_tool(pen, ride, hand.tool, aim, hand.is_pressing, time)
   }
 
-  draw_children(pen, game.ride, time, lettering, @last_labels)
+  draw_children(pen, ride, time, lettering, labels)
+  @last_labels = labels
 }
 
 fn paint_fairground(canvas: HTMLCanvasElement) {

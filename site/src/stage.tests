@@ -1,7 +1,6 @@
 import math { pi, tau }
 import random
 import test_tabs { BrowserTab, TestColor, css, wait }
-import ./draw/children { covered_by }
 import ./draw/layout { Patch }
 import ./playing {
   clear_point_on, color_of, is_cream, labels_after, open_fair, ride_after, start_ride,
@@ -87,7 +86,7 @@ test "on a phone, an empty cell's count is left out just while a name, a sign or
   var ride = ride_after(:evening, 0)
   wait(24s)
   labels = labels_after(edit ride, 24, lettering: 1.5)
-  covered = covered_by(ride, labels, 1.5)
+  covered = covered_by(labels)
 
   // A plate, a sign and a tag each cover the edge of one of these counts.
   centers = [21, 113, 20].map(id => ride.foam.cells[id].center)
@@ -131,7 +130,8 @@ test "in a squarish window, a name and a tag are as large as on a phone whose po
   expect tab.bounding_box(css("#pool")).width == pool
   var ride = ride_after(:evening, 0)
   wren = labels_after(edit ride, 20, lettering: lettering)[3]
-  expect wren.name == "Wren" and pale_width(tab, wren.tag.center, 66).is_near(84.0 * lettering, 4.0)
+  tag = wren.tag else panic("Wren is outside")
+  expect wren.name == "Wren" and pale_width(tab, tag.center, 66).is_near(84.0 * lettering, 4.0)
 
   // A name's width depends a little on the browser's font.
   expect 25.0 <= pale_width(tab, wren.plate.center, 28) / lettering <= 34.0

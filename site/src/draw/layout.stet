@@ -1,14 +1,10 @@
-// Where the labels round each child go, so that none hides another or anyone's face.
-import math { pi, tau }
+// Finds room for a patch beside a child, where it hides no other patch and nobody's face.
+import math { tau }
 import ../ride/child { Child }
-import ../ride/ride { Ride }
 import ../vector { Vector }
 import ./shapes { view_width }
 
-// Each of these is half of a width and a height. A label's grows with the lettering.
-const half_sign = Vector { x: 12.0, y: 12.0 }
-const half_plate = Vector { x: 29.0, y: 12.0 }
-const half_tag = Vector { x: 42.0, y: 9.5 }
+// This is half of the width and the height that a child and their ring take up.
 const half_child = Vector { x: 25.0, y: 25.0 }
 
 // While the pool has the keyboard's focus, only a circle of it shows.
@@ -25,41 +21,20 @@ const slack = Vector { x: 5.0, y: 5.0 }
 // An oblong of the picture. For a label, `angle` is the way round from its child.
 pub data Patch { center: Vector, half: Vector, angle: F64 = 0.0 }
 
-// The sign shows a child's wish, and the plate has their name. The tag says what's wrong, and takes
-// no room while they're cozy.
-pub data Labels { name: Text, sign: Patch, plate: Patch, tag: Patch }
+pub fn patch_under(child: Child) -> Patch { Patch { center: child.at, half: half_child } }
 
-// Gives the labels of those in the pool, in their order. `last` is the answer for the last frame.
-pub fn lay_out_labels(ride: Ride, lettering: F64, last: [Labels]) -> List<Labels> {
-  claim result.size == ride.at_stage(:riding).size
-
-  riders = ride.at_stage(:riding)
-  var taken = riders.map(child => Patch { center: child.at, half: half_child })
-  var laid_out = riders.map(child => Labels {
-    name: child.name,
-    sign: patch_beside(child, half_sign * lettering, pi),
-    plate: patch_beside(child, half_plate * lettering, pi / 2.0),
-    tag: patch_beside(child, half_tag * lettering, -pi / 2.0),
-  })
-
-  was = riders.map(child => last.first_where(labels => labels.name == child.name))
-  for index, edit labels in laid_out {
-    settle(edit labels.sign, edit taken, riders[index], was[index]?.sign)
-    settle(edit labels.plate, edit taken, riders[index], was[index]?.plate)
-  }
-
-  // Tags come and go, so they fit round the others and never move them.
-  for index, edit labels in laid_out {
-    if ride.mood_of(riders[index]) == :cozy { continue }
-    settle(edit labels.tag, edit taken, riders[index], was[index]?.tag)
-  }
-
-  laid_out
-}
-
-fn settle(edit label: Patch, edit taken: List<Patch>, child: Child, was: Patch?) {
-  label = find_room(taken, child, label, was)
-  taken.push(label)
+// Finds a patch for one of a child's labels, and adds it to those that are `taken`. `angle` is
+// where the label usually goes, and `was` is where it went in the last frame.
+pub fn take_room(
+  edit taken: List<Patch>,
+  child: Child,
+  half: Vector,
+  angle: F64,
+  was: Patch?,
+) -> Patch {
+  patch = find_room(taken, child, patch_beside(child, half, angle), was)
+  taken.push(patch)
+  patch
 }
 
 // The free patch that's nearest to a child, and then nearest to where the label was or usually is.

@@ -1,5 +1,6 @@
 import ../foam/foam { with_area }
-import ../ride/ride { stand, with_foam }
+import ../ride/ride { Ride, stand, with_foam }
+import ./labels { Labels, lay_out_labels }
 
 // The left, top, right and bottom edges.
 fn edges_of(center: Vector, half: Vector) -> [F64; 4] {
@@ -17,7 +18,8 @@ fn expect_readable(ride: Ride, laid_out: [Labels]) {
   expect laid_out.map(labels => labels.name) == riders.map(child => child.name)
   var shown = laid_out.map(labels => labels.sign) + laid_out.map(labels => labels.plate)
   for index, child in riders {
-    if ride.mood_of(child) != :cozy { shown.push(laid_out[index].tag) }
+    expect (laid_out[index].tag is none) == (ride.mood_of(child) == :cozy)
+    if laid_out[index].tag is some(tag) { shown.push(tag) }
   }
 
   boxes = shown.map(patch => edges_of(patch.center, patch.half))
@@ -37,7 +39,7 @@ test "a child who has room has their sign on their left, their plate below and t
   labels = lay_out_labels(ride, 1.0, [])[0]
   expect labels.sign.center.distance_to(Vector { x: 262.0 }) < 0.001
   expect labels.plate.center.distance_to(Vector { x: 300.0, y: 38.0 }) < 0.001
-  expect labels.tag.center.distance_to(Vector { x: 300.0, y: -35.5 }) < 0.001
+  expect labels.tag is some(tag) and tag.center.distance_to(Vector { x: 300.0, y: -35.5 }) < 0.001
 }
 
 test "two who share a cozy cell have their labels right beside them, however they stand" {
