@@ -4,13 +4,11 @@ import ./playing {
   clear_point_on, click_at, color_of, is_painted, labels_after, mood_shown, open_fair, pixel_of,
   point_to, ride_after, soap_percent, start_ride,
 }
+import ./ride/helpers { child_named, open_water, run }
 import ./ride/ride { Ride }
-import ./ride/riding { run }
-import ./ride/rim { child_named, taps_that_corner_teo }
+import ./ride/rim { taps_that_corner_teo }
 
 with test_tabs
-
-const open_water = Vector { x: 300.0 }
 
 test "a click on a child who's outside encloses them, and starts their turn" {
   set_time_limit(120s)

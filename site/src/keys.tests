@@ -1,5 +1,6 @@
 import test_tabs { css, role, wait }
 import ./playing { color_of, mood_shown, open_fair, point_to, soap_percent, start_ride }
+import ./ride/helpers { open_water }
 
 with test_tabs
 
@@ -131,7 +132,7 @@ test "no time passes during a pause, and the same key ends it" {
 test "a pause lets go of a bubble that's being blown" {
   set_time_limit(120s)
   tab = start_ride(:morning)
-  point_to(tab, Vector { x: 300.0 })
+  point_to(tab, open_water)
   tab.key_down("space")
   tab.press("p")
   tab.click("Carry on")
@@ -142,7 +143,7 @@ test "a pause lets go of a bubble that's being blown" {
 test "a ride that's left in the middle leaves nothing behind" {
   set_time_limit(120s)
   tab = start_ride(:morning)
-  point_to(tab, Vector { x: 300.0 })
+  point_to(tab, open_water)
   tab.press("space")
   wait(2s)
   tab.click("Pause")

@@ -3,9 +3,9 @@ import test_tabs { BrowserTab, TestColor, css, open_tab, wait }
 import ./draw/labels { Labels, lay_out_labels }
 import ./draw/shapes { gold }
 import ./foam/film { Film }
+import ./ride/helpers { run, run_ticks, wall_between }
 import ./ride/plan { Plan }
 import ./ride/ride { Ride }
-import ./ride/riding { run, wall_between }
 import ./vector { Vector }
 
 // Four frames a second is the least at which the ride keeps up with the clock.
@@ -33,7 +33,7 @@ pub fn ride_after(plan: Plan, seconds: Int) -> Ride {
 pub fn labels_after(edit ride: Ride, seconds: Int, lettering: F64 = 1.0) -> List<Labels> {
   var labels = lay_out_labels(ride, lettering, [])
   for _ in 0..seconds * 4 {
-    for _ in 0..15 { ride.tick() }
+    run_ticks(edit ride, 15)
     labels = lay_out_labels(ride, lettering, labels)
   }
 

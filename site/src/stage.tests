@@ -5,6 +5,7 @@ import ./draw/layout { Patch }
 import ./playing {
   clear_point_on, color_of, is_cream, labels_after, open_fair, ride_after, start_ride,
 }
+import ./ride/helpers { run_ticks }
 
 with test_tabs
 
@@ -57,7 +58,7 @@ test "an empty cell shows its count of sides, in pink if it's shrinking and gree
   tab = start_ride(:morning)
   wait(750ms)
   var ride = ride_after(:morning, 0)
-  for _ in 0..45 { ride.tick() }
+  run_ticks(edit ride, 45)
   for sides in [5, 7] {
     cell = ride.foam.cells.values().first_where(cell => cell.sides == sides)
       else panic("the raft has cells of both kinds")

@@ -1,6 +1,6 @@
 import test_tabs { BrowserTab, becomes_true, css, open_tab, wait }
-import ../ride/riding { run }
 import ../playing { click_at, open_fair, start_ride, unite_friends }
+import ../ride/helpers { run }
 
 with test_tabs
 

@@ -1,5 +1,6 @@
 import test_tabs { css, wait }
 import ../playing { ride_after, start_ride }
+import ../ride/helpers { run_ticks }
 import ./figure { has_shirt_of }
 
 with test_tabs
@@ -11,7 +12,7 @@ test "a child's turn doesn't start while they're still in the air" {
   var ride = ride_after(:morning, 0)
   for _ in 0..12 {
     wait(250ms)
-    for _ in 0..15 { ride.tick() }
+    run_ticks(edit ride, 15)
     for child in ride.children.filter(child => child.turn.enclosed > 0) {
       expect has_shirt_of(tab, child.at - Vector { y: 2.0 * 1.12 }, 1.12, child.look)
     }

@@ -1,13 +1,10 @@
 import test_tabs { BrowserTab, wait }
-import ../foam/foam { Foam }
+import ../foam/foam { Foam, long_walls }
 import ../foam/knots { End }
 import ../playing { click_at, color_of, is_painted, point_to, ride_after, start_ride }
+import ../ride/helpers { run_ticks }
 
 with test_tabs
-
-fn long_walls(foam: Foam) -> List<End> {
-  foam.shape.films.keys().filter(wall => foam.shape.films[wall].length() > 60.0)
-}
 
 // A film by itself is never pure white, and is too narrow to be seen this far from its middle.
 fn lit_walls(tab: BrowserTab, foam: Foam, walls: [End]) -> List<End> {
@@ -27,7 +24,7 @@ test "the pin lights up the wall that it's beside and no other, and a press pops
   tab = start_ride(:morning)
   tab.click("Pop")
   var ride = ride_after(:morning, 0)
-  for _ in 0..15 { ride.tick() }
+  run_ticks(edit ride, 15)
   walls = long_walls(ride.foam)
   wall = walls[each(0, 7, 14)]
   film = copy ride.foam.shape.films[wall]
@@ -41,7 +38,7 @@ test "the pin lights up the wall that it's beside and no other, and a press pops
   point_to(tab, Vector { x: 325.0 })
   wait(750ms)
   expect ride.pop(aim) == film
-  for _ in 0..45 { ride.tick() }
+  run_ticks(edit ride, 45)
   expect not has_film_at(tab, film.point_at(0.5))
   for other in long_walls(ride.foam) {
     expect has_film_at(tab, ride.foam.shape.films[other].link_middle(1))

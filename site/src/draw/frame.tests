@@ -2,6 +2,7 @@ import test_tabs { BrowserTab, css, open_tab, wait }
 import ../playing {
   color_of, is_painted, open_fair, point_to, ride_after, stars_at, start_ride, unite_friends,
 }
+import ../ride/helpers { run, run_ticks, run_to_end }
 import ../ride/ride { Ride }
 import ./figure { has_shirt_of, has_skin_of, mouth_at, wears_ribbon }
 
@@ -18,7 +19,7 @@ test "the portrait shows each child in a cell, with their own clothes, skin, fac
 
   // The last child leaves after 58.9 seconds, and the portrait is taken two seconds later.
   var ride = ride_after(:morning, 60)
-  for _ in 0..54 { ride.tick() }
+  run_ticks(edit ride, 54)
   var portrait = Portrait(ride)
   for _ in 54..10 * 60 { portrait.tick() }
   var stars = List<Int>(), mouths = List<Text>()
@@ -44,8 +45,8 @@ test "the portrait shows each child in a cell, with their own clothes, skin, fac
 
 // Who wears a ribbon in the portrait, 70 seconds after a ride began. It's run on to its end.
 fn ribbons_worn(tab: BrowserTab, edit ride: Ride) -> List<Bool> {
-  while not ride.is_over() { ride.tick() }
-  for _ in 0..2 * 60 { ride.tick() }
+  run_to_end(edit ride)
+  run(edit ride, 2)
   var portrait = Portrait(ride)
   for _ in ride.ticks..70 * 60 { portrait.tick() }
   portrait.sitters.map(sitter => {

@@ -1,5 +1,6 @@
 import test_tabs { BrowserTab, wait }
 import ../playing { color_of, is_painted, labels_after, ride_after, start_ride, unite_friends }
+import ../ride/helpers { run_ticks }
 import ../ride/wish { wish_at }
 import ./layout { Patch }
 import ./shapes { ribbon_blue }
@@ -65,7 +66,7 @@ test "a sign turns gray and is struck through when the friend has left" {
   tab = start_ride(:morning)
   wait(26.5s)
   var ride = ride_after(:morning, 0)
-  for _ in 0..30 { ride.tick() }
+  run_ticks(edit ride, 30)
   lulu = labels_after(edit ride, 26)[0]
   expect lulu.name == "Lulu" and shows(tab, lulu.sign, "#ffffff")
   expect shows(tab, lulu.sign, missed_color, point: Vector { x: -0.25, y: -0.2 })

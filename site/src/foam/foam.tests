@@ -16,6 +16,10 @@ pub fn with_area(foam: Foam, cell: Int, area: F64) -> Foam {
   changed
 }
 
+pub fn long_walls(foam: Foam) -> List<End> {
+  foam.shape.films.keys().filter(wall => foam.shape.films[wall].length() > 60.0)
+}
+
 test "a double bubble is two half circles" {
   foam = Foam.double_bubble(100.0)
   expect_sound(foam)

@@ -1,4 +1,5 @@
 import ../foam/motion { pool_radius }
+import ./helpers { run_ticks }
 import ./ride { ride_that_took }
 
 fn expect_a_cell_each(ride: Ride) {
@@ -19,7 +20,7 @@ test "each child has a cell of their own, of the same size, inside the frame" {
   var ride = Ride(each(Plan.all), 1)
 
   // The portrait's raft depends on how long the ride took.
-  for _ in 0..each(0..6) { ride.tick() }
+  run_ticks(edit ride, each(0..6))
   expect_a_cell_each(ride)
 }
 

@@ -1,5 +1,6 @@
+import ../foam/foam { long_walls }
 import ../foam/soundness { expect_sound, is_inside }
-import ./riding { expect_children_placed, riders, run }
+import ./helpers { expect_children_placed, run, run_ticks }
 
 pub fn ride_that_took(plan: Plan, ticks: Int) -> Ride { Ride { ..Ride(plan, 1), ticks } }
 
@@ -35,7 +36,7 @@ pub fn hold(edit ride: Ride, ticks: Int) {
 test "two children jump in at once, and the rest at the ride's own pace" {
   var ride = Ride(:afternoon, 1)
   run(edit ride, 15)
-  expect riders(ride).map(child => child.since) == [60, 120, 480, 840]
+  expect ride.at_stage(:riding).map(child => child.since) == [60, 120, 480, 840]
   expect ride.children.count(child => child.stage == :queuing) == 8
 }
 
@@ -43,14 +44,14 @@ test "the first three children land in cells of their own, and the fourth in the
   var ride = Ride(:evening, each(0..3))
   run(edit ride, 10)
   expect_children_placed(ride)
-  spaces = riders(ride).map(child => child.space)
+  spaces = ride.at_stage(:riding).map(child => child.space)
   expect Set.of(spaces).size == 4 and spaces[3] == :outside
 }
 
 test "a child's turn stands still outside, and runs in a cell" {
   var ride = Ride(:evening, 1)
   run(edit ride, 13)
-  expect riders(ride).map(child => child.turn.enclosed) == [720, 660, 420, 0]
+  expect ride.at_stage(:riding).map(child => child.turn.enclosed) == [720, 660, 420, 0]
 }
 
 test "films thin a fifth slower in the morning, and a fifth faster in the evening" {
@@ -191,10 +192,6 @@ fn ended_cells(before: Foam, after: Foam) -> List<Space> {
   before.cells.keys().map(cell => Space.cell(cell)).filter(space => not after.has(space))
 }
 
-fn long_walls(foam: Foam) -> List<End> {
-  foam.shape.films.keys().filter(wall => foam.shape.films[wall].length() > 60.0)
-}
-
 test "a pin pops the wall that it's on, and ends just one of the two spaces beside that" {
   start = Ride(:morning, 1)
   for wall in long_walls(start.foam) {
@@ -231,7 +228,7 @@ test "walls that dry out together burst one in each tick, and each ends one cell
 
 test "a child in the air is still waiting, and is in no cell until they land" {
   var ride = Ride(:morning, 1)
-  for _ in 0..26 { ride.tick() }
+  run_ticks(edit ride, 26)
   expect ride.tick() is [:jumped(_)]
   for _ in 0..33 {
     expect ride.children[0].stage == :leaping and ride.children[0].space == :outside

@@ -4,6 +4,7 @@ import random { Rng }
 import ../foam/motion { ticks_a_second }
 import ../vector { Vector }
 import ./child { Child }
+import ./helpers { child_named, run_to_end }
 import ./plan { Plan }
 import ./ride { Ride, stand }
 
@@ -13,12 +14,8 @@ pub const taps_that_corner_teo: List<(Text, Int)> = [
   ("Rui", 30), ("Ada", 31), ("Effie", 32), ("Teo", 33),
 ]
 
-pub fn child_named(ride: Ride, name: Str) -> Child {
-  ride.children.first_where(child => child.name == name) else panic("they're on this raft")
-}
-
 // Runs the ride on to a tick, and sees that nobody is beyond the rim on the way.
-fn run_until(edit ride: Ride, tick: Int) {
+fn watch_rim_until(edit ride: Ride, tick: Int) {
   while ride.ticks < tick {
     ride.tick()
     for child in ride.at_stage(:riding) { expect child.at.length() <= 330.0 }
@@ -29,28 +26,28 @@ test "a child who's pushed to the rim by other children's bubbles ends up in a c
   set_time_limit(120s)
   var ride = Ride(:evening, 113)
   for (name, second) in taps_that_corner_teo {
-    run_until(edit ride, second * ticks_a_second)
+    watch_rim_until(edit ride, second * ticks_a_second)
     ride.start_blowing(child_named(ride, name).at)
     ride.stop_blowing()
   }
 
   expect child_named(ride, "Teo").space != :outside
-  run_until(edit ride, 40 * ticks_a_second)
+  watch_rim_until(edit ride, 40 * ticks_a_second)
 }
 
 test "a child who's pushed toward the queue by bubbles that are held on ends up in a cell" {
   set_time_limit(120s)
   var ride = Ride(:evening, 3)
   for second in [12, 15, 21, 24, 30, 33] {
-    run_until(edit ride, second * ticks_a_second)
+    watch_rim_until(edit ride, second * ticks_a_second)
     child = ride.least_comfortable() else panic("someone is in the pool")
     ride.start_blowing(child.at)
-    if second < 33 { run_until(edit ride, ride.ticks + 165) }
+    if second < 33 { watch_rim_until(edit ride, ride.ticks + 165) }
     ride.stop_blowing()
   }
 
   expect child_named(ride, "Hana").space != :outside
-  run_until(edit ride, 40 * ticks_a_second)
+  watch_rim_until(edit ride, 40 * ticks_a_second)
 }
 
 // A child is outside, and a tap on them would be refused even with soap and air to spare.
@@ -80,7 +77,7 @@ test "wherever the foam swells toward a child in the water, they stay in the poo
     while ride.ticks < 8 * ticks_a_second and ride.children[0].space == :outside {
       before = copy ride.children[0]
       if ride.ticks % 100 == 0 { crowd(edit rng, edit ride, before) }
-      run_until(edit ride, ride.ticks + 1)
+      watch_rim_until(edit ride, ride.ticks + 1)
       at = ride.children[0].at
       furthest = max(furthest, at.length())
 
@@ -101,6 +98,6 @@ test "the rim makes no difference to these rides, which are left alone" {
   (plan, raft, stars, ribbons) =
     each((Plan.morning, 42, 9, 4), (Plan.afternoon, 1, 7, 1), (Plan.evening, 1, 12, 5))
   var ride = Ride(plan, raft)
-  while not ride.is_over() { ride.tick() }
+  run_to_end(edit ride)
   expect ride.stars() == stars and ride.ribbons() == ribbons
 }

@@ -1,8 +1,8 @@
 import ../foam/foam { with_area }
 import ../vector { Vector }
+import ./helpers { child_named, open_water, run, run_ticks, run_to_end, wall_between }
 import ./plan { Plan }
 import ./ride { Ride, hold, stand, with_foam }
-import ./riding { run, wall_between }
 
 // These are places in the queue for the Morning paddle on raft 1.
 const femi = 0
@@ -14,8 +14,6 @@ const wren = 3
 const pentagon = 19
 const hexagon = 13
 const heptagon = 11
-
-const open_water = Vector { x: 300.0 }
 
 // Some children stand in one cell, which has this area.
 fn gather(edit ride: Ride, places: [Int], cell: Int, area: F64) {
@@ -51,7 +49,7 @@ test "friends land side by side, keep their wish time while they're parted, and 
   run(edit ride, 4)
   expect wish_times(ride)[..2] == [300, 300]
   pop_between_friends(edit ride)
-  for _ in 0..179 { ride.tick() }
+  run_ticks(edit ride, 179)
   expect wish_times(ride)[..2] == [479, 479] and ride.ribbons() == 0
   ride.tick()
   expect ride.children[..2].all(child => ride.has_ribbon(child)) and ride.ribbons() == 2
@@ -264,8 +262,8 @@ test "in rides that are left alone, it takes both six seconds and a whole turn" 
     (Plan.evening, 3, "Bo", 0, 7, Progress.missed, (3, 4)),
   )
   var ride = Ride(plan, raft)
-  while not ride.is_over() { ride.tick() }
-  child = ride.children.first_where(child => child.name == name) else panic("they're on this raft")
+  run_to_end(edit ride)
+  child = child_named(ride, name)
   expect child.wish == :six_sides and child.turn.stars() == stars
   expect child.wish_seconds() == seconds and ride.progress_of(child) == progress
   expect (ride.stars(), ride.ribbons()) == totals

@@ -2,41 +2,16 @@
 import math { tau }
 import random { Rng }
 import ../foam/air { area_of }
-import ../foam/knots { Space }
-import ../foam/motion { ticks_a_second }
-import ../foam/soundness { count_crossings, expect_sound, is_inside }
+import ../foam/soundness { count_crossings, expect_sound }
 import ../vector { Vector }
 import ./child { Child, count_in, mood_of }
+import ./helpers { expect_children_placed, run, run_to_end }
 import ./ride { Refusal, Ride, stand }
 import ./wear
 
-pub fn run(edit ride: Ride, seconds: Int) {
-  for _ in 0..seconds * ticks_a_second { ride.tick() }
-}
-
-pub fn riders(ride: Ride) -> List<Child> { ride.children.filter(child => child.stage == :riding) }
-
-// The middle of the longest wall that parts two children, who are given by their places.
-pub fn wall_between(ride: Ride, one: Int, other: Int) -> Vector? {
-  :cell(cell) = ride.children[one].space else return none
-  films = ride.foam.walls_of(cell)
-    .filter(end => ride.foam.net.right_of(end) == ride.children[other].space)
-    .map(end => ride.foam.shape.film(end))
-  films.max_by(film => film.length())?.point_at(0.5)
-}
-
-// Each riding child is inside the outline of their own cell, and of no other.
-pub fn expect_children_placed(ride: Ride) {
-  for child in riders(ride) {
-    around = ride.foam.cells.keys().filter(cell => is_inside(child.at, ride.foam.outline(cell)))
-    expect around.map(cell => Space.cell(cell))
-      == if child.space == :outside { [] } else { [child.space] }
-  }
-}
-
 // Blows a bubble round anyone who's uncomfortable, and otherwise returns where to hold the sponge.
 fn attend(edit ride: Ride) -> Vector? {
-  for child in riders(ride) {
+  for child in ride.at_stage(:riding) {
     if mood_of(ride.foam, ride.children, child) != :cozy {
       ride.start_blowing(child.at) catch _ { continue }
       ride.stop_blowing()
@@ -64,7 +39,7 @@ test "one move every second and a half earns most of the stars, and doing nothin
     }
   }
 
-  while not neglected.is_over() { neglected.tick() }
+  run_to_end(edit neglected)
   expect attended.stars() >= 27 and neglected.stars() <= 15
 }
 
@@ -79,7 +54,7 @@ fn meddle(edit rng: Rng, edit ride: Ride) {
   match rng.below(3) {
     0 => _ = ride.pop(aim) catch _ {}
     1 => ride.start_blowing(aim) catch _ {}
-    else => ride.start_blowing(rng.choice(riders(ride))?.at else aim) catch _ {}
+    else => ride.start_blowing(rng.choice(ride.at_stage(:riding))?.at else aim) catch _ {}
   }
 }
 
@@ -99,7 +74,8 @@ fn expect_no_slips(before: [Child], cells_before: [Int], after: Ride) {
 fn should_gain_wish_time(ride: Ride, place: Int) -> Bool {
   child = ride.children[place]
   :cell(cell) = child.space else return false
-  share = ride.foam.cells[cell].area / F64(riders(ride).count(other => other.space == child.space))
+  sharers = ride.children.count(other => other.stage == :riding and other.space == child.space)
+  share = ride.foam.cells[cell].area / F64(sharers)
   beside = ride.foam.walls_of(cell).map(end => ride.foam.net.right_of(end))
   is_true = [
     ride.children.get(place + 1)?.space == child.space,
