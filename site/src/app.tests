@@ -1,5 +1,5 @@
-import test_tabs { BrowserTab, TestColor, becomes_true, css, open_tab, wait }
-import ./playing { color_of, open_fair, ride_after, start_ride, unite_friends }
+import test_tabs { BrowserTab, TestColor, becomes_true, css, wait }
+import ./page_helpers { color_of, open_address, open_fair, ride_after, start_ride, unite_friends }
 import ./vector { Vector }
 
 with test_tabs
@@ -26,7 +26,7 @@ test "the booth counts the children, and only counts down for those who are encl
   // The children land after 1, 2, 6 and 10 seconds, and the fourth lands in the water.
   wait(13.5s)
   expect tab.texts(css(".tally dd")) == ["16", "0", "0", "0"]
-  expect tab.texts(css(".name")) == ride_after(:evening, 0).children[..4].map(child => child.name)
+  expect tab.texts(css(".name")) == Ride(:evening, 1).children[..4].map(child => child.name)
   expect tab.texts(css(".seconds")) == ["23 s", "24 s", "28 s", "35 s"]
   expect tab.texts(css(".mood"))[3] == "Outside"
 
@@ -40,7 +40,7 @@ const morning_stars = [1, 1, 2, 0, 3, 0]
 
 test "the booth counts those who have finished and their stars, and takes them off its list" {
   set_time_limit(180s)
-  names = ride_after(:morning, 0).children.map(child => child.name)
+  names = Ride(:morning, 1).children.map(child => child.name)
   tab = start_ride(:morning)
 
   // A child who left early has finished too.
@@ -136,8 +136,7 @@ fn glimpse(tab: BrowserTab) -> (List<TestColor>, List<Text>) {
 
 test "the results name the raft, and it can be ridden again though the address names none" {
   set_time_limit(240s)
-  tab = open_tab("/")
-  tab.set_frame_rate(4)
+  tab = open_address("/")
   tab.set_reduced_motion(true)
   tab.click("Morning paddle")
   wait(3s)
@@ -160,8 +159,7 @@ test "the results name the raft, and it can be ridden again though the address n
 
 test "if the address's raft isn't a number, the game chooses one, which can be ridden again" {
   set_time_limit(240s)
-  tab = open_tab("/?raft=soap")
-  tab.set_frame_rate(4)
+  tab = open_address("/?raft=soap")
   tab.click("Morning paddle")
   expect becomes_true(120s, () => tab.is_visible("Same raft again"))
   first = tab.texts(css(".eyebrow, .verdicts li"))

@@ -1,6 +1,6 @@
 import test_tabs { css, role, wait }
 import ./draw/shapes
-import ./playing {
+import ./page_helpers {
   clear_point_on, click_at, color_of, is_painted, labels_after, mood_shown, open_fair, pixel_of,
   point_to, ride_after, soap_percent, start_ride,
 }
@@ -115,7 +115,7 @@ test "popping a child's outer wall puts them outside, and takes no soap" {
 
 // A point on the driest long wall that's in plain view, six seconds into a Morning paddle.
 fn driest_film() -> Vector {
-  var ride = ride_after(:morning, 0)
+  var ride = Ride(:morning, 1)
   labels = labels_after(edit ride, 6)
   film = ride.foam.shape.films.values()
       .filter(film => film.length() > 40.0 and clear_point_on(film, labels) is not none)

@@ -1,5 +1,5 @@
 import test_tabs { css, role, wait }
-import ./playing { color_of, mood_shown, open_fair, point_to, soap_percent, start_ride }
+import ./page_helpers { color_of, mood_shown, open_fair, point_to, soap_percent, start_ride }
 import ./ride/helpers { open_water }
 
 with test_tabs

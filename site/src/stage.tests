@@ -2,7 +2,7 @@ import math { pi, tau }
 import random
 import test_tabs { BrowserTab, TestColor, css, wait }
 import ./draw/layout { Patch }
-import ./playing {
+import ./page_helpers {
   clear_point_on, color_of, is_cream, labels_after, open_fair, ride_after, start_ride,
 }
 import ./ride/helpers { run_ticks }
@@ -33,7 +33,7 @@ test "each wall is drawn where it is, in the color of its wetness" {
   set_time_limit(120s)
   tab = start_ride(:evening)
   wait(11s)
-  var ride = ride_after(:evening, 0)
+  var ride = Ride(:evening, 1)
   labels = labels_after(edit ride, 11)
   var seen = Set<Text>()
   for _, film in ride.foam.shape.films {
@@ -57,7 +57,7 @@ test "an empty cell shows its count of sides, in pink if it's shrinking and gree
   set_time_limit(120s)
   tab = start_ride(:morning)
   wait(750ms)
-  var ride = ride_after(:morning, 0)
+  var ride = Ride(:morning, 1)
   run_ticks(edit ride, 45)
   for sides in [5, 7] {
     cell = ride.foam.cells.values().first_where(cell => cell.sides == sides)
@@ -84,7 +84,7 @@ test "on a phone, an empty cell's count is left out just while a name, a sign or
   tab = open_fair()
   tab.resize(420, 800)
   tab.click("Lantern finale")
-  var ride = ride_after(:evening, 0)
+  var ride = Ride(:evening, 1)
   wait(24s)
   labels = labels_after(edit ride, 24, lettering: 1.5)
   covered = covered_by(labels)
@@ -129,7 +129,7 @@ test "in a squarish window, a name and a tag are as large as on a phone whose po
   tab.resize(then.0, then.1)
   wait(10s)
   expect tab.bounding_box(css("#pool")).width == pool
-  var ride = ride_after(:evening, 0)
+  var ride = Ride(:evening, 1)
   wren = labels_after(edit ride, 20, lettering: lettering)[3]
   tag = wren.tag else panic("Wren is outside")
   expect wren.name == "Wren" and pale_width(tab, tag.center, 66).is_near(84.0 * lettering, 4.0)

@@ -1,5 +1,5 @@
-import test_tabs { BrowserTab, becomes_true, css, open_tab, wait }
-import ../playing { click_at, open_fair, start_ride, unite_friends }
+import test_tabs { BrowserTab, becomes_true, css, wait }
+import ../page_helpers { click_at, open_fair, start_ride, unite_friends }
 import ../ride/helpers { run }
 
 with test_tabs
@@ -39,9 +39,7 @@ test "when a child's friend leaves without a ribbon, the booth shows the wish as
 
 test "a child who finishes with six seconds is close enough, in the tally, the results and the records" {
   set_time_limit(180s)
-  tab = open_tab("/?raft=11")
-  tab.set_frame_rate(4)
-  tab.click("Morning paddle")
+  tab = start_ride(:morning, raft: 11)
   wait(35s)
   expect tab.texts(css(".name"))[0] == "Cleo" and tab.texts(css(".words"))[0] == "Six sides"
   expect tab.texts(css(".reached"))[0] == "6 of 8 s" and tab.texts(css(".tally .ribbons")) == ["0"]
@@ -69,8 +67,7 @@ test "the results tell a child who was close enough from one who fell short or w
     ("Afternoon rush", 6, "Dev", "Missed · 5 of 8 s", "10 of 36 stars", "4 of 12 ribbons"),
     ("Lantern finale", 3, "Bo", "Missed · 7 of 8 s", "3 of 60 stars", "4 of 20 ribbons"),
   )
-  tab = open_tab("/?raft={raft}")
-  tab.set_frame_rate(4)
+  tab = open_fair(raft)
   tab.click(title)
   expect becomes_true(180s, () => tab.is_visible("Same raft again"))
   place = tab.texts(css(".verdicts strong")).find(name) else panic("they're on this raft")
@@ -173,8 +170,7 @@ test "How to play explains each wish, and opens at its top on a small phone" {
 
 test "on a small phone, the tally, the wishes and the results of the longest ride fit the width" {
   set_time_limit(300s)
-  tab = open_tab("/?raft=999999999999999999")
-  tab.set_frame_rate(4)
+  tab = open_fair(raft: 999999999999999999)
   tab.resize(320, 568)
   tab.click("Lantern finale")
   wait(20s)

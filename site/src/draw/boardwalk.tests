@@ -1,5 +1,5 @@
 import test_tabs { wait }
-import ../playing { color_of, ride_after, stars_at, start_ride }
+import ../page_helpers { color_of, stars_at, start_ride }
 import ./figure { has_shirt_of }
 
 with test_tabs
@@ -8,7 +8,7 @@ test "those who are waiting stand in a queue, in the order that they'll jump" {
   set_time_limit(120s)
   tab = start_ride(:morning)
   wait(4s)
-  for place, child in ride_after(:morning, 0).children[2..] {
+  for place, child in Ride(:morning, 1).children[2..] {
     expect has_shirt_of(tab, boardwalk(F64(place)) - Vector { y: 1.9 }, 0.95, child.look)
   }
 

@@ -1,5 +1,5 @@
 import test_tabs { css, wait }
-import ../playing { ride_after, start_ride }
+import ../page_helpers { start_ride }
 import ../ride/helpers { run_ticks }
 import ./figure { has_shirt_of }
 
@@ -9,7 +9,7 @@ test "a child's turn doesn't start while they're still in the air" {
   set_time_limit(120s)
   tab = start_ride(:morning)
   tab.set_reduced_motion(true)
-  var ride = ride_after(:morning, 0)
+  var ride = Ride(:morning, 1)
   for _ in 0..12 {
     wait(250ms)
     run_ticks(edit ride, 15)

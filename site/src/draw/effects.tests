@@ -1,7 +1,7 @@
 import test_tabs { BrowserTab, wait }
 import ../foam/foam { Foam, long_walls }
 import ../foam/knots { End }
-import ../playing { click_at, color_of, is_painted, point_to, ride_after, start_ride }
+import ../page_helpers { click_at, color_of, is_painted, point_to, start_ride }
 import ../ride/helpers { run_ticks }
 
 with test_tabs
@@ -23,7 +23,7 @@ test "the pin lights up the wall that it's beside and no other, and a press pops
   set_time_limit(180s)
   tab = start_ride(:morning)
   tab.click("Pop")
-  var ride = ride_after(:morning, 0)
+  var ride = Ride(:morning, 1)
   run_ticks(edit ride, 15)
   walls = long_walls(ride.foam)
   wall = walls[each(0, 7, 14)]

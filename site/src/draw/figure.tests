@@ -1,6 +1,6 @@
 // Reads a figure back from the pool's canvas. `head` is the middle of its face.
 import test_tabs { BrowserTab }
-import ../playing { color_of, is_painted }
+import ../page_helpers { color_of, is_painted }
 import ./shapes { ribbon_blue }
 
 // A smile is lower in the middle than a frown is, and an open mouth covers both points.

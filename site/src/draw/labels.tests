@@ -1,6 +1,6 @@
 // How the labels look. Where they go is tested in layout.tests.
 import test_tabs { BrowserTab, css, wait }
-import ../playing { color_of, is_cream, labels_after, ride_after, start_ride, unite_friends }
+import ../page_helpers { color_of, is_cream, labels_after, start_ride, unite_friends }
 
 with test_tabs
 
@@ -16,7 +16,7 @@ test "each child who's uncomfortable has a tag, and the booth says the same" {
   set_time_limit(180s)
   tab = start_ride(:evening)
   wait(81s)
-  var ride = ride_after(:evening, 0)
+  var ride = Ride(:evening, 1)
   labels = labels_after(edit ride, 81)
   riders = ride.at_stage(:riding)
   expect tab.texts(css(".name")) == riders.map(child => child.name)

@@ -1,9 +1,10 @@
 import test_tabs { BrowserTab, wait }
-import ../playing { color_of, is_painted, labels_after, ride_after, start_ride, unite_friends }
+import ../page_helpers { color_of, is_painted, labels_after, start_ride, unite_friends }
 import ../ride/helpers { run_ticks }
 import ../ride/wish { wish_at }
 import ./layout { Patch }
 import ./shapes { ribbon_blue }
+import ../ride/ride { Ride }
 
 with test_tabs
 
@@ -33,7 +34,7 @@ test "each sign has the emblem of its wish, and stays dark and empty until that 
   set_time_limit(120s)
   tab = start_ride(:morning)
   wait(21s)
-  var ride = ride_after(:morning, 0)
+  var ride = Ride(:morning, 1)
   [femi, lulu, juno, wren] =
     labels_after(edit ride, 21).map(labels => labels.sign) else panic("four are in the pool")
 
@@ -65,7 +66,7 @@ test "a sign turns gray and is struck through when the friend has left" {
   set_time_limit(120s)
   tab = start_ride(:morning)
   wait(26.5s)
-  var ride = ride_after(:morning, 0)
+  var ride = Ride(:morning, 1)
   run_ticks(edit ride, 30)
   lulu = labels_after(edit ride, 26)[0]
   expect lulu.name == "Lulu" and shows(tab, lulu.sign, "#ffffff")

@@ -9,11 +9,13 @@ import ./ride/ride { Ride }
 import ./vector { Vector }
 
 // Four frames a second is the least at which the ride keeps up with the clock.
-pub fn open_fair(raft: Int = 1) -> BrowserTab {
-  tab = open_tab("/?raft={raft}")
+pub fn open_address(address: Str) -> BrowserTab {
+  tab = open_tab(address)
   tab.set_frame_rate(4)
   tab
 }
+
+pub fn open_fair(raft: Int = 1) -> BrowserTab { open_address("/?raft={raft}") }
 
 pub fn start_ride(plan: Plan, raft: Int = 1) -> BrowserTab {
   tab = open_fair(raft)
