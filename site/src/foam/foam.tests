@@ -20,6 +20,11 @@ pub fn long_walls(foam: Foam) -> List<End> {
   foam.shape.films.keys().filter(wall => foam.shape.films[wall].length() > 60.0)
 }
 
+// The cells that one foam has and a later one hasn't.
+pub fn ended_cells(before: Foam, after: Foam) -> List<Space> {
+  before.cells.keys().map(cell => Space.cell(cell)).filter(space => not after.has(space))
+}
+
 test "a double bubble is two half circles" {
   foam = Foam.double_bubble(100.0)
   expect_sound(foam)

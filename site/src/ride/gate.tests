@@ -2,6 +2,7 @@ import random
 import ../foam/foam { with_area }
 import ../foam/knots { Space }
 import ./child { child_in, new_queue }
+import ./helpers { expect_children_placed, run }
 import ./ride { Ride }
 
 // The children of a Lantern finale, before any has jumped.
@@ -78,4 +79,12 @@ test "a friend lands like anyone else if no cell beside will do, or the first is
   for (raft, children) in cases {
     expect landing_space(raft, children, 1, seed) == landing_space(raft, children, 2, seed)
   }
+}
+
+test "the first three children land in cells of their own, and the fourth in the water" {
+  var ride = Ride(:evening, each(0..3))
+  run(edit ride, 10)
+  expect_children_placed(ride)
+  spaces = ride.at_stage(:riding).map(child => child.space)
+  expect Set.of(spaces).size == 4 and spaces[3] == :outside
 }

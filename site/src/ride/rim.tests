@@ -4,8 +4,7 @@ import random { Rng }
 import ../foam/motion { ticks_a_second }
 import ../vector { Vector }
 import ./child { Child }
-import ./helpers { child_named, run_to_end }
-import ./plan { Plan }
+import ./helpers { child_named }
 import ./ride { Ride, stand }
 
 // Each has a child's name and the second at which they're tapped, on raft 113's Lantern finale.
@@ -91,13 +90,4 @@ test "wherever the foam swells toward a child in the water, they stay in the poo
   }
 
   expect times_at_rim >= 5
-}
-
-test "the rim makes no difference to these rides, which are left alone" {
-  set_time_limit(120s)
-  (plan, raft, stars, ribbons) =
-    each((Plan.morning, 42, 9, 4), (Plan.afternoon, 1, 7, 1), (Plan.evening, 1, 12, 5))
-  var ride = Ride(plan, raft)
-  run_to_end(edit ride)
-  expect ride.stars() == stars and ride.ribbons() == ribbons
 }

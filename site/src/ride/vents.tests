@@ -1,6 +1,8 @@
 import random
 import ../foam/soundness { expect_sound }
 import ./child { child_in }
+import ./helpers { run }
+import ./ride { Ride }
 
 // Where the vents blow their bubble, if they do.
 fn vented(take foam: Foam, children: [Child], seed: Int) -> Vector? {
@@ -24,4 +26,10 @@ test "a vent never blows in a child's cell, or within 70 of a child in the water
     center = vented(foam, [inside, wading], seed) else panic("most of the vents are free")
     expect foam.space_at(center) != :cell(1) and center.distance_to(wading.at) > 70.0
   }
+}
+
+test "the vents keep the raft from dwindling" {
+  var ride = Ride(:morning, 2)
+  run(edit ride, 30)
+  expect area_of(ride.foam.air.total()) > 170000.0
 }

@@ -1,13 +1,35 @@
-// Whole rides, played by an attentive player and by a reckless one.
+// Whole rides, left alone or played by an attentive player or a reckless one.
 import math { tau }
 import random { Rng }
-import ../foam/air { area_of }
+import ../foam/motion { ticks_a_second }
 import ../foam/soundness { count_crossings, expect_sound }
 import ../vector { Vector }
 import ./child { Child, count_in, mood_of }
 import ./helpers { expect_children_placed, run, run_to_end }
+import ./plan { Plan }
 import ./ride { Refusal, Ride, stand }
 import ./wear
+
+test "a ride that's left alone still comes to an end" {
+  set_time_limit(120s)
+  var ride = Ride(:morning, 1)
+  while not ride.is_over() {
+    run(edit ride, 1)
+    expect_children_placed(ride)
+    expect ride.ticks < 100 * ticks_a_second
+  }
+
+  expect ride.children[3].turn.stars() == 0 and ride.stars() > 0
+}
+
+test "each ride that's left alone on a known raft ends with its known stars and ribbons" {
+  set_time_limit(120s)
+  (plan, raft, stars, ribbons) =
+    each((Plan.morning, 42, 9, 4), (Plan.afternoon, 1, 7, 1), (Plan.evening, 1, 12, 5))
+  var ride = Ride(plan, raft)
+  run_to_end(edit ride)
+  expect ride.stars() == stars and ride.ribbons() == ribbons
+}
 
 // Blows a bubble round anyone who's uncomfortable, and otherwise returns where to hold the sponge.
 fn attend(edit ride: Ride) -> Vector? {
@@ -41,12 +63,6 @@ test "one move every second and a half earns most of the stars, and doing nothin
 
   run_to_end(edit neglected)
   expect attended.stars() >= 27 and neglected.stars() <= 15
-}
-
-test "the vents keep the raft from dwindling" {
-  var ride = Ride(:morning, 2)
-  run(edit ride, 30)
-  expect area_of(ride.foam.air.total()) > 170000.0
 }
 
 fn meddle(edit rng: Rng, edit ride: Ride) {
