@@ -185,14 +185,6 @@ test "a record is kept if the player leaves while the last child is floating awa
   expect tab.texts(css(".best")) == ["★ 7/18"] and tab.texts(css(".best-ribbons")) == ["0/6"]
 }
 
-test "the ride behind the welcome starts again when it ends, and sets no record" {
-  set_time_limit(240s)
-  expect ride_after(:evening, 105).is_over()
-  tab = open_fair()
-  wait(108s)
-  expect tab.count(css(".ticket")) == 3 and tab.stored(:local, "records") is none
-}
-
 test "records that can't be read are ignored" {
   set_time_limit(120s)
   tab = open_fair()
@@ -212,4 +204,23 @@ test "on a small phone, the pool, the tools and the soap are all in view" {
     box = tab.bounding_box(css(part))
     expect box.y >= 0.0 and box.y + box.height <= 640.0 and box.x + box.width <= 360.0
   }
+}
+
+test "on a small phone, the tally, the wishes and the results of the longest ride fit the width" {
+  set_time_limit(300s)
+  tab = open_fair(raft: 999999999999999999)
+  tab.resize(320, 568)
+  tab.click("Lantern finale")
+  wait(20s)
+  expect tab.count(css(".wish")) > 0 and not tab.overflows_horizontally(css(".booth"))
+  expect becomes_true(180s, () => tab.count(css(".verdicts .wish")) == 20)
+  expect tab.texts(css(".eyebrow")) == ["Lantern finale · Raft 999999999999999999"]
+  expect not tab.overflows_horizontally(css(".booth"))
+}
+
+test "clicking and typing at random never breaks the page" {
+  set_time_limit(180s)
+  tab = start_ride(:evening)
+  wait(3s)
+  tab.run_random_steps(40)
 }

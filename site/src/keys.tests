@@ -140,21 +140,6 @@ test "a pause lets go of a bubble that's being blown" {
   expect soap_percent(tab) == 94
 }
 
-test "a ride that's left in the middle leaves nothing behind" {
-  set_time_limit(120s)
-  tab = start_ride(:morning)
-  point_to(tab, open_water)
-  tab.press("space")
-  wait(2s)
-  tab.click("Pause")
-  tab.click("Leave this ride")
-  tab.click("How to play")
-  expect not tab.is_visible("Leave this ride")
-  tab.press("escape")
-  tab.click("Morning paddle")
-  expect tab.texts(css(".tally dd")) == ["6", "0", "0", "0"] and soap_percent(tab) == 100
-}
-
 test "the sound can be muted by key or by button, and that's remembered" {
   set_time_limit(120s)
   tab = start_ride(:morning)

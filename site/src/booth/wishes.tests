@@ -167,15 +167,3 @@ test "How to play explains each wish, and opens at its top on a small phone" {
     expect box.y >= 0.0 and box.y + box.height <= 640.0
   }
 }
-
-test "on a small phone, the tally, the wishes and the results of the longest ride fit the width" {
-  set_time_limit(300s)
-  tab = open_fair(raft: 999999999999999999)
-  tab.resize(320, 568)
-  tab.click("Lantern finale")
-  wait(20s)
-  expect tab.count(css(".wish")) > 0 and not tab.overflows_horizontally(css(".booth"))
-  expect becomes_true(180s, () => tab.count(css(".verdicts .wish")) == 20)
-  expect tab.texts(css(".eyebrow")) == ["Lantern finale · Raft 999999999999999999"]
-  expect not tab.overflows_horizontally(css(".booth"))
-}

@@ -1,9 +1,29 @@
-import test_tabs { css, wait }
-import ../page_helpers { start_ride }
+import test_tabs { BrowserTab, TestColor, css, wait }
+import ../page_helpers { color_of, is_cream, ride_after, start_ride }
 import ../ride/helpers { run_ticks }
 import ./figure { has_shirt_of }
 
 with test_tabs
+
+fn is_red(color: TestColor) -> Bool { color.r > 220 and color.g < 130 and color.b < 150 }
+
+// The color of a child's ring, this share of the way round from the top.
+fn ring_color(tab: BrowserTab, center: Vector, share: F64) -> TestColor {
+  color_of(tab, center + Vector.polar(share * tau - pi / 2.0, 24.0))
+}
+
+test "a child's ring shows how much of their turn has gone by, and is red if they're unhappy" {
+  set_time_limit(120s)
+  tab = start_ride(:evening)
+  wait(12s)
+  children = ride_after(:evening, 12).children
+
+  // The first child has had 11 of their 35 seconds, and the fourth has had none.
+  expect is_cream(ring_color(tab, children[0].at, 0.28))
+  expect not is_cream(ring_color(tab, children[0].at, 0.36))
+  expect not is_red(ring_color(tab, children[0].at, 0.8))
+  expect is_red(ring_color(tab, children[3].at, 0.1))
+}
 
 test "a child's turn doesn't start while they're still in the air" {
   set_time_limit(120s)
