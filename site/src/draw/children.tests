@@ -25,7 +25,7 @@ test "a child's ring shows how much of their turn has gone by, and is red if the
   expect is_red(ring_color(tab, children[3].at, 0.1))
 }
 
-test "a child's turn doesn't start while they're still in the air" {
+test "a child whose turn has started is drawn in the pool, and not still in the air" {
   set_time_limit(120s)
   tab = start_ride(:morning)
   tab.set_reduced_motion(true)
