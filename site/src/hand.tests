@@ -41,14 +41,6 @@ test "a click on a child who was pushed to the rim leaves them in a cell" {
   expect mood_shown(tab, "Teo") != "Outside"
 }
 
-test "a click on the boardwalk, far from any child, is refused and takes no soap" {
-  set_time_limit(120s)
-  tab = start_ride(:morning)
-  wait(2s)
-  click_at(tab, Vector { y: -363.0 })
-  expect tab.texts(role(:status)) == ["Bubbles only form in the pool."] and soap_percent(tab) == 100
-}
-
 test "holding goes on using soap, and letting go stops it" {
   set_time_limit(120s)
   held = start_ride(:morning)
@@ -174,11 +166,15 @@ test "a dab stops working soon after it's lifted, and the wall dries again" {
   expect is_painted(color_of(tab, film.link_middle(1)), shapes.gold)
 }
 
-test "a press that can't work says why, for a moment" {
+test "a press beyond the pool or far from a wall takes no soap, and says why for a moment" {
   set_time_limit(120s)
+  (seconds, point) = each((2, Vector { y: -363.0 }), (0, Vector { x: 380.0, y: -380.0 }))
   tab = start_ride(:morning)
-  click_at(tab, Vector { x: 380.0, y: -380.0 })
+  wait(1s * seconds)
+  click_at(tab, point)
   expect tab.texts(role(:status)) == ["Bubbles only form in the pool."] and soap_percent(tab) == 100
+
+  // The next refusal takes its place, and goes after a moment.
   tab.click("Pop")
   click_at(tab, open_water)
   expect tab.texts(role(:status)) == ["Aim at a wall to pop it."]
