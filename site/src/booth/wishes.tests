@@ -60,6 +60,12 @@ test "a child who finishes with six seconds is close enough, in the tally, the r
   expect tab.texts(css(".best")) == ["★ 11/18"] and tab.texts(css(".best-ribbons")) == ["1/6"]
 }
 
+// What the results say of one child: their stars, the reason for those, their wish and how it went.
+fn verdict_on(tab: BrowserTab, name: Str) -> List<Text> {
+  place = tab.texts(css(".verdicts strong")).find(name) else panic("they're on this raft")
+  [".verdicts li > span", ".reason", ".words", ".reached"].map(part => tab.texts(css(part))[place])
+}
+
 test "the results tell a child who was close enough from one who fell short or went home early" {
   set_time_limit(300s)
   (title, raft, name, line, stars, ribbons) = each(
@@ -70,8 +76,7 @@ test "the results tell a child who was close enough from one who fell short or w
   tab = open_fair(raft)
   tab.click(title)
   expect becomes_true(180s, () => tab.is_visible("Same raft again"))
-  place = tab.texts(css(".verdicts strong")).find(name) else panic("they're on this raft")
-  expect tab.texts(css(".reached"))[place] == line
+  expect verdict_on(tab, name)[3] == line
   expect tab.texts(css("h1")) == [stars] and tab.texts(css(".marquee .ribbons")) == [ribbons]
 }
 
@@ -80,9 +85,7 @@ test "a friend who left early shares the ribbon of one who was close enough" {
   tab = start_ride(:morning, raft: 42)
   expect becomes_true(120s, () => tab.is_visible("Same raft again"))
   expect tab.texts(css(".marquee h1, .marquee .ribbons")) == ["9 of 18 stars", "4 of 6 ribbons"]
-  rui = tab.texts(css(".verdicts strong")).find("Rui") else panic("they're on this raft")
-  expect tab.texts(css(".verdicts li > span"))[rui] == "left early"
-  expect tab.texts(css(".reached"))[rui] == "Close enough · 6 of 8 s"
+  expect verdict_on(tab, "Rui") is ["left early", _, _, "Close enough · 6 of 8 s"]
 }
 
 test "when a friend finishes close enough, the one who's still in the pool wins with them" {
@@ -104,12 +107,6 @@ test "when a friend finishes close enough, the one who's still in the pool wins 
   expect tab.texts(css(".tally .ribbons")) == ["2"]
   tab.resize(320, 568)
   expect not tab.overflows_horizontally(css(".booth"))
-}
-
-// What the results say of one child: their stars, the reason for those, their wish and how it went.
-fn verdict_on(tab: BrowserTab, name: Str) -> List<Text> {
-  place = tab.texts(css(".verdicts strong")).find(name) else panic("they're on this raft")
-  [".verdicts li > span", ".reason", ".words", ".reached"].map(part => tab.texts(css(part))[place])
 }
 
 test "two friends who both finish with seven seconds are both close enough" {
