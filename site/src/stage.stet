@@ -41,11 +41,12 @@ fn draw_scene(pen: Pen, lettering: F64) {
   if game.portrait is some(portrait) {
     draw_portrait(pen, portrait, time)
   } else {
-    draw_pool(pen, game.ride, time, lettering)
+    @last_labels = draw_pool(pen, game.ride, time, lettering)
   }
 }
 
-fn draw_pool(pen: Pen, ride: Ride, time: F64, lettering: F64) {
+// Returns where the labels went. If it set a var itself, each call would copy the whole ride.
+fn draw_pool(pen: Pen, ride: Ride, time: F64, lettering: F64) -> List<Labels> {
   claim draw_seepage called and draw_side_counts called
 
   labels = lay_out_labels(ride, lettering, @last_labels)
@@ -58,7 +59,7 @@ fn draw_pool(pen: Pen, ride: Ride, time: F64, lettering: F64) {
   }
 
   draw_children(pen, ride, time, lettering, labels)
-  @last_labels = labels
+  labels
 }
 
 fn paint_fairground(canvas: HTMLCanvasElement) {
